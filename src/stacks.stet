@@ -1,0 +1,102 @@
+// Stacks of plies, and the rules on their order. Only this module can make a Stack.
+import ./angles { Angle, opposite }
+
+pub type MaxRun = Int where it >= 1, "must be at least 1"
+
+// What the designer permits.
+pub data Rules { angles: List<Angle>, max_run: MaxRun }
+
+// The plies are listed from the top face to the bottom face.
+pub type Stack { pub readonly plies: List<Angle> }
+  claim not @plies.is_empty()
+  claim is_symmetric(@plies)
+  claim is_balanced(@plies)
+
+pub spec fn is_symmetric(plies: [Angle]) -> Bool {
+  every i in 0..plies.size { plies[i] == plies[plies.size - 1 - i] }
+}
+
+pub spec fn is_balanced(plies: [Angle]) -> Bool {
+  every angle in plies {
+    angle == 90
+      or plies.count(ply => ply.units == angle.units)
+        == plies.count(ply => ply.units == -angle.units)
+  }
+}
+
+// Any stretch of more than max_run plies has a change of angle in it.
+pub spec fn has_short_runs(plies: [Angle], max_run: Int) -> Bool {
+  every end in max_run..plies.size { changes_within(plies, end - max_run, end) }
+}
+
+spec fn changes_within(plies: [Angle], first: Int, last: Int) -> Bool {
+  any i in 1..plies.size { first < i <= last and plies[i] != plies[i - 1] }
+}
+
+pub spec fn obeys(plies: [Angle], rules: Rules) -> Bool {
+  has_short_runs(plies, rules.max_run) and every ply in plies { rules.angles.has(ply) }
+}
+
+// Returns the stack whose plies above the middle are `half`, or none if it would break a rule.
+// A stack with an odd number of plies has a `middle` one, which isn't repeated.
+pub fn Stack.mirror(half: [Angle], middle: Angle?, rules: Rules) -> Stack? {
+  claim if result is some(stack) { obeys(stack.plies, rules) }
+  claim if result is some(stack) { stack.plies.size == 2 * half.size + Int(middle is not none) }
+
+  var plies = copy half
+  if middle is some(angle) { plies.push(angle) }
+  plies.append(half.reversed())
+
+  if plies.is_empty() or not runs_fit(plies, rules.max_run) { return none }
+  if not angles_fit(plies, rules.angles) { return none }
+  Stack { plies }
+}
+
+fn runs_fit(plies: [Angle], max_run: MaxRun) -> Bool {
+  claim if result { has_short_runs(plies, max_run) }
+
+  var run_start = 0
+  for i in 1..plies.size {
+    invariant run_start == 0 or (0 < run_start < i and plies[run_start] != plies[run_start - 1])
+    invariant every end in max_run..i { changes_within(plies, end - max_run, end) }
+
+    if plies[i] != plies[i - 1] { run_start = i }
+    if i - run_start >= max_run { return false }
+    prove if i >= max_run { changes_within(plies, i - max_run, i) }
+  }
+
+  true
+}
+
+// Returns whether every angle is permitted and balanced. Each one is counted just once.
+fn angles_fit(plies: [Angle], permitted: [Angle]) -> Bool {
+  claim if result {
+    is_balanced(plies) and every ply in plies { permitted.has(ply) }
+  }
+
+  var checked = List<Angle>()
+  for angle in plies {
+    if checked.has(angle) { continue }
+    if not permitted.has(angle) { return false }
+
+    partner = opposite(angle)
+    if plies.count(ply => ply == angle) != plies.count(ply => ply == partner) { return false }
+    checked.push(angle)
+  }
+
+  true
+}
+
+// The plies above the middle, from the top face inward.
+pub fn Stack.half(self) -> [Angle] { @plies[..@plies.size / 2] }
+
+pub fn Stack.middle(self) -> Angle? {
+  if @plies.size % 2 == 1 { @plies[@plies.size / 2] } else { none }
+}
+
+// Returns the usual shorthand, such as [45/-45/0]s. A middle ply is in parentheses.
+pub fn Stack.notation(self) -> Text {
+  var parts = @half().map(angle => angles.text(angle))
+  if @middle() is some(angle) { parts.push("({angles.text(angle)})") }
+  "[{parts.join("/")}]s"
+}
