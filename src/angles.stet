@@ -15,6 +15,13 @@ pub fn opposite(angle: Angle) -> Angle {
   if angle == 90 { angle } else { -angle }
 }
 
+pub fn cosine_and_sine(angle: Angle) -> (F64, F64) {
+  if angle == 90 { return (0.0, 1.0) }  // The rounding of pi would leave a trace of a slant.
+
+  radians = (F64(angle.units) / 10_000.0).to_radians()
+  (radians.cos(), radians.sin())
+}
+
 pub fn text(angle: Angle) -> Text { angle.text().without_trailing_zeros() }
 
 expect text(-22.5) == "-22.5" and text(90) == "90" and text(0) == "0"
