@@ -1,0 +1,78 @@
+// What the designer asks for, and the JSON file in which she writes it.
+import json { Json }
+import ./angles { Angle, Degrees, opposite }
+import ./laminates { Load }
+import ./materials { Material, Signed }
+import ./matrices { Vector }
+import ./stacks { MaxRun, Rules }
+
+pub data LoadCase { name: Text, load: Load }
+pub type LoadCases = List<LoadCase> where not it.is_empty()
+pub data Job { material: Material, rules: Rules, cases: LoadCases }
+
+// Returns whether the order of the plies can affect their stresses.
+pub fn Job.has_bending(self) -> Bool { @cases.any(case => case.load.moments != Vector {}) }
+
+type Celsius = F64 where -273.15 <= it <= 1e12, "must be from -273.15 to 1e12"
+type GivenAngle = Degrees where -90 <= it <= 90, "must be from -90 to 90"
+type GivenAngles = List<GivenAngle> where not it.is_empty(), "must list at least one angle"
+type GivenCases = List<GivenCase> where not it.is_empty(), "must list at least one load case"
+
+data GivenJob is Json {
+  ply: Material,
+  angles: GivenAngles,
+  max_run: MaxRun,
+  cure_temperature_c: Celsius,
+  room_temperature_c: Celsius = 20.0,
+  load_cases: GivenCases,
+}
+
+data GivenCase {
+  name: Text,
+  nx: Signed = 0.0,
+  ny: Signed = 0.0,
+  nxy: Signed = 0.0,
+  mx: Signed = 0.0,
+  my: Signed = 0.0,
+  mxy: Signed = 0.0,
+  temperature_c: Celsius?,
+}
+
+pub data InvalidJob { message: Text }
+
+// The job's cases are the file's, followed by the unloaded panel at room temperature.
+pub fn parse(source: [u8]) -> Job {
+  // This is strict, since a misspelled load would otherwise be taken as zero.
+  given = json.decode_strict<GivenJob>(source, accepts_non_finite: false) catch e {
+    fail InvalidJob { message: "{e}" }
+  }
+
+  rules = Rules { angles: permitted_angles(given.angles), max_run: given.max_run }
+  cooled = GivenCase { name: "cooling to room temperature", temperature_c: none }
+  cases = (given.load_cases + [cooled]).map(case => load_case(given, case))
+  Job { material: given.ply, rules, cases }
+}
+
+fn permitted_angles(given: [GivenAngle]) -> List<Angle> {
+  var permitted = List<Angle>()
+  for degrees in given {
+    permitted.push_unique(if degrees == -90 { 90 } else { degrees })
+  }
+
+  if permitted.first_where(angle => not permitted.has(opposite(angle))) is some(lone) {
+    missing = angles.text(opposite(lone))
+    fail InvalidJob { message: "\"angles\": {angles.text(lone)} needs {missing} to balance it" }
+  }
+
+  permitted
+}
+
+fn load_case(job: GivenJob, case: GivenCase) -> LoadCase {
+  load = Load {
+    forces: Vector { x: case.nx, y: case.ny, xy: case.nxy },
+    moments: Vector { x: case.mx, y: case.my, xy: case.mxy },
+    degrees_above_cure: (case.temperature_c else job.room_temperature_c) - job.cure_temperature_c,
+  }
+
+  LoadCase { name: case.name, load }
+}

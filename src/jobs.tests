@@ -1,0 +1,53 @@
+const example_file: [u8] = embed "../examples/panel.json"
+
+fn example_with(before: Str, after: Str) -> List<u8> { example_file.replace(before, after) }
+
+fn complaint(before: Str, after: Str) -> Text {
+  _ = parse(example_with(before, after)) catch e { return e.message }
+  "accepted"
+}
+
+test "each case is measured from the curing temperature, and cooling is added as a case" {
+  job = parse(example_with(`"max_run"`, `"room_temperature_c": 25, "max_run"`))
+  expect job.rules == Rules { angles: [0, 45, -45, 90], max_run: 3 }
+  expect job.cases.map(case => case.load.degrees_above_cure) == [-140.0, -95.0, -95.0]
+  expect job.cases[2].load.forces == Vector {} and job.cases[2].load.moments == Vector {}
+  expect parse(example_file).cases[2].load.degrees_above_cure == -100.0
+}
+
+test "each force and moment goes to its own place" {
+  job = parse(example_with(`"mx": 40`, `"ny": 1, "mx": 2, "my": 3, "mxy": 4`))
+  expect job.cases[1].load.forces == Vector { x: -400.0, y: 1.0, xy: 120.0 }
+  expect job.cases[1].load.moments == Vector { x: 2.0, y: 3.0, xy: 4.0 }
+  expect job.has_bending() and not parse(example_with(`, "mx": 40`, "")).has_bending()
+}
+
+test "an angle that's given twice, or as both 90 and -90, counts once" {
+  expect parse(example_with("[0, 45, -45, 90]", "[-90, 0, 90, 0.0]")).rules.angles == [90, 0]
+}
+
+test "a mistake is named" {
+  expect complaint("-45, ", "") == `"angles": 45 needs -45 to balance it`
+  expect complaint("90]", "135]") == `"angles[3]": must be from -90 to 90`
+  expect complaint("0, 45, -45, 90", "") == `"angles": must list at least one angle`
+  expect complaint(`"max_run": 3`, `"max_run": 0`) == `"max_run": must be at least 1`
+  expect complaint("0.125", "0") == `"ply.thickness_mm": must be positive, from 1e-12 to 1e12`
+  expect complaint("-20", "-300") == `"load_cases[0].temperature_c": must be from -273.15 to 1e12`
+  expect complaint("-400", "1e300") == `"load_cases[1].nx": must be from -1e12 to 1e12`
+  expect complaint(`"nu12": 0.3`, `"nu12": 4`)
+    == `"ply": nu12 squared must be less than e1_gpa / e2_gpa`
+  expect complaint("135", "135e9") == `"ply": the stiffnesses are too far apart to solve accurately`
+}
+
+test "a misspelled load, a missing temperature or a NaN is refused" {
+  expect complaint(`"mx"`, `"Mx"`).contains("Mx")
+  expect complaint(`"cure_temperature_c": 120,`, "").contains("cure_temperature_c")
+  expect complaint("-400", `"NaN"`).contains("nx")
+}
+
+test "a damaged file is read or refused, with no panic" (position: u16, new_byte: u8?) {
+  var source = copy example_file
+  index = Int(position) % source.size
+  if new_byte is some(byte) { source[index] = byte } else { source.truncate(index) }
+  _ = parse(source) catch _ {}
+}
