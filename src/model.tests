@@ -1,4 +1,6 @@
 // A slow and obvious version of the mechanics, from the textbook. It calls none of the real code.
+import ./angles { Angle }
+import ./jobs { Job }
 import ./materials { Material }
 
 pub fn is_intact(ply: Material, stress: [F64]) -> Bool {
@@ -31,4 +33,103 @@ fn combine(base: [F64], step: [F64], factor: F64) -> [F64; 3] {
 
 pub fn agree(found: F64, modeled: F64) -> Bool {
   found == modeled or (modeled.is_finite() and (found - modeled).abs() <= 1e-8 * modeled)
+}
+
+// Returns each ply's load factor, from the top down. It solves the whole 6 by 6 system, and doesn't
+// assume that the stack is symmetric. `load` is the three forces and then the three moments.
+pub fn ply_factors(ply: Material, degrees: [F64], load: [F64], warming: F64) -> List<F64> {
+  heights =
+    List.filled_by(degrees.size + 1, i => (F64(degrees.size) / 2.0 - F64(i)) * ply.thickness_mm)
+  var abd = List.filled(6, List.filled(6, 0.0)), thermal = List.filled(6, 0.0)
+  for k, angle in degrees {
+    weights = [1, 2, 3].map(n => (heights[k].powi(n) - heights[k + 1].powi(n)) / F64(n))
+    q = q_bar(ply, angle)
+    alpha = alpha_bar(ply, angle)
+    for i in 0..6 {
+      for j in 0..6 { abd[i][j] += q[i % 3][j % 3] * weights[i / 3 + j / 3] }
+      for j in 0..3 {
+        thermal[i] += q[i % 3][j] * alpha[j] * warming * weights[i / 3]
+      }
+    }
+  }
+
+  cooled = gauss_jordan(abd, thermal)
+  loaded = gauss_jordan(abd, load)
+  List.filled_by(degrees.size, k => {
+    faces = [heights[k], heights[k + 1]].map(
+      z => breaking_factor(
+        ply,
+        stress_at(ply, degrees[k], cooled, z, warming),
+        stress_at(ply, degrees[k], loaded, z, 0.0),
+      )
+    )
+    min(faces[0], faces[1])
+  })
+}
+
+fn stress_at(ply: Material, angle: F64, solution: [F64], z: F64, warming: F64) -> [F64; 3] {
+  alpha = alpha_bar(ply, angle)
+  strain = [0, 1, 2].map(i => solution[i] + z * solution[i + 3] - alpha[i] * warming)
+  stress =
+    q_bar(ply, angle).map(row => row[0] * strain[0] + row[1] * strain[1] + row[2] * strain[2])
+
+  // Mohr's circle turns the stress to the ply's axes.
+  (mean, difference) = ((stress[0] + stress[1]) / 2.0, (stress[0] - stress[1]) / 2.0)
+  (cos2, sin2) = ((2.0 * angle).to_radians().cos(), (2.0 * angle).to_radians().sin())
+  turned = difference * cos2 + stress[2] * sin2
+  [mean + turned, mean - turned, stress[2] * cos2 - difference * sin2]
+}
+
+// The turned stiffness, by Tsai and Pagano's invariants.
+fn q_bar(ply: Material, angle: F64) -> [[F64; 3]; 3] {
+  divisor = 1.0 - ply.nu12 * (ply.nu12 * ply.e2_gpa / ply.e1_gpa)
+  (q11, q22) = (1e3 * ply.e1_gpa / divisor, 1e3 * ply.e2_gpa / divisor)
+  (q12, q66) = (ply.nu12 * q22, 1e3 * ply.g12_gpa)
+  u1 = (3.0 * q11 + 3.0 * q22 + 2.0 * q12 + 4.0 * q66) / 8.0
+  u2 = (q11 - q22) / 2.0
+  u3 = (q11 + q22 - 2.0 * q12 - 4.0 * q66) / 8.0
+  u4 = (q11 + q22 + 6.0 * q12 - 4.0 * q66) / 8.0
+  (twice, four_times) = ((2.0 * angle).to_radians(), (4.0 * angle).to_radians())
+  q16 = u2 / 2.0 * twice.sin() + u3 * four_times.sin()
+  q26 = u2 / 2.0 * twice.sin() - u3 * four_times.sin()
+  wave = u3 * four_times.cos()
+  [
+    [u1 + u2 * twice.cos() + wave, u4 - wave, q16],
+    [u4 - wave, u1 - u2 * twice.cos() + wave, q26],
+    [q16, q26, (u1 - u4) / 2.0 - wave],
+  ]
+}
+
+fn alpha_bar(ply: Material, angle: F64) -> [F64; 3] {
+  (c, s) = (angle.to_radians().cos(), angle.to_radians().sin())
+  (along, across) = (ply.alpha1_ppm_per_c / 1e6, ply.alpha2_ppm_per_c / 1e6)
+  [along * c * c + across * s * s, along * s * s + across * c * c, 2.0 * (along - across) * s * c]
+}
+
+fn gauss_jordan(matrix: [List<F64>], target: [F64]) -> List<F64> {
+  var rows = List.filled_by(6, i => matrix[i] + [target[i]])
+  for pivot in 0..6 {
+    for i in 0..6 {
+      if i == pivot { continue }
+      ratio = rows[i][pivot] / rows[pivot][pivot]
+      for j in 0..7 { rows[i][j] -= ratio * rows[pivot][j] }
+    }
+  }
+
+  List.filled_by(6, i => rows[i][6] / rows[i][i])
+}
+
+// Returns each ply's load factor in the case that's worst for it.
+pub fn job_factors(job: Job, plies: [Angle]) -> List<F64> {
+  degrees = plies.map(angle => F64(angle.units) / 1e4)
+  var least = List.filled(plies.size, F64.infinity())
+  for case in job.cases {
+    (n, m) = (case.load.forces, case.load.moments)
+    load = [n.x, n.y, n.xy, m.x, m.y, m.xy]
+    for i, factor in ply_factors(job.material, degrees, load, case.load.degrees_above_cure) {
+      least[i] = min(least[i], factor)
+    }
+  }
+
+  least
 }

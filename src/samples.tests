@@ -1,6 +1,9 @@
 // Values that the tests of several modules share.
 import ./angles { Angle }
+import ./jobs { Job, LoadCase }
+import ./laminates { Load }
 import ./materials { Material }
+import ./matrices { Vector }
 import ./stacks { Rules, Stack }
 
 // The textbooks' T300/5208 graphite and epoxy, made weaker in compression than in tension.
@@ -23,4 +26,31 @@ pub const graphite = Material {
 pub fn stack_of(half: [Angle], middle: Angle? = none) -> Stack {
   rules = Rules { angles: half + [middle else 0], max_run: 1000 }
   Stack.mirror(half, middle, rules) else panic("a test's stack is balanced")
+}
+
+type Level = Int where -9 <= it <= 9
+type Chill = Int where 0 <= it <= 20
+
+// A generated load case. The coldest ones crack a cross-ply with no load at all.
+pub data Drawn { forces: [Level; 3], moments: [Level; 3], chill: Chill }
+
+pub fn Drawn.load(self, force_step: F64, moment_step: F64) -> Load {
+  Load {
+    forces: vector_of(@forces).scaled(force_step),
+    moments: vector_of(@moments).scaled(moment_step),
+    degrees_above_cure: -10.0 * F64(@chill),
+  }
+}
+
+fn vector_of(levels: [Level]) -> Vector {
+  Vector { x: F64(levels[0]), y: F64(levels[1]), xy: F64(levels[2]) }
+}
+
+pub fn pull(newtons_per_mm: F64, degrees_above_cure: F64 = 0.0) -> Load {
+  Load { forces: Vector { x: newtons_per_mm }, moments: Vector {}, degrees_above_cure }
+}
+
+pub fn job_of(angles: List<Angle>, max_run: Int, loads: [Load]) -> Job {
+  cases = loads.map(load => LoadCase { name: "test", load })
+  Job { material: graphite, rules: Rules { angles, max_run }, cases }
 }

@@ -1,0 +1,120 @@
+// Judges a stack against a job. Only `approve` can make a Design, and only a Design is proposed.
+import ./jobs { Job }
+import ./laminates { Laminate, Load, face_height }
+import ./materials { Material }
+import ./stacks { Stack, obeys }
+import ./strength { Limit }
+
+// A ply's limit in the load case that's worst for it.
+pub data Verdict { limit: Limit, case: Size }
+
+// There's one verdict for each ply.
+pub type Design { pub readonly stack: Stack, pub readonly verdicts: List<Verdict> }
+
+pub spec fn survives(job: Job, stack: Stack) -> Bool {
+  every index in 0..stack.plies.size {
+    every case in job.cases {
+      ply_limit(job.material, Laminate(job.material, stack), stack, index, case.load).load_factor
+        >= 1.0
+    }
+  }
+}
+
+// Returns the design, or none if the stack breaks one of the job's rules or any ply fails. It takes
+// nothing on trust from the search that proposed the stack.
+pub fn approve(job: Job, proposed: Stack) -> Design? {
+  claim if result is some(design) { obeys(design.stack.plies, job.rules) }
+  claim if result is some(design) { survives(job, design.stack) }
+  claim if result is some(design) {
+    every verdict in design.verdicts { verdict.limit.load_factor >= 1.0 }
+  }
+
+  stack = try Stack.mirror(proposed.half(), proposed.middle(), job.rules)
+  verdicts = judge(job, stack)
+  if not verdicts.all(verdict => verdict.limit.load_factor >= 1.0) { return none }
+  Design { stack, verdicts }
+}
+
+// Returns each ply's verdict, from the top down.
+pub fn judge(job: Job, stack: Stack) -> List<Verdict> {
+  claim result.size == stack.plies.size
+  claim every index, verdict in result {
+    is_worst(verdict, job, Laminate(job.material, stack), stack, index)
+  }
+
+  laminate = Laminate(job.material, stack)
+  var verdicts = List<Verdict>()
+  for index in 0..stack.plies.size { verdicts.push(judge_ply(job, laminate, stack, index)) }
+  verdicts
+}
+
+// No load case leaves the ply a smaller margin than its verdict says.
+spec fn is_worst(verdict: Verdict, job: Job, laminate: Laminate, stack: Stack, index: Int) -> Bool {
+  every case in job.cases {
+    verdict.limit.load_factor
+      <= ply_limit(job.material, laminate, stack, index, case.load).load_factor
+  }
+}
+
+fn judge_ply(job: Job, laminate: Laminate, stack: Stack, index: Int) -> Verdict {
+  claim is_worst(result, job, laminate, stack, index)
+
+  var worst = Verdict {
+    limit: ply_limit(job.material, laminate, stack, index, job.cases[0].load),
+    case: 0,
+  }
+
+  for case in 1..job.cases.size {
+    limit = ply_limit(job.material, laminate, stack, index, job.cases[case].load)
+    if limit.load_factor < worst.limit.load_factor { worst = Verdict { limit, case } }
+  }
+
+  worst
+}
+
+// Stress is linear through a ply, so the ply is weakest at one of its two faces.
+fn ply_limit(
+  material: Material,
+  laminate: Laminate,
+  stack: Stack,
+  index: Int,
+  load: Load,
+) -> Limit {
+  claim not result.load_factor.is_nan()
+
+  stress = laminate.stress(laminate.group(stack.plies[index]), load)
+  top = face_height(index, stack.plies.size, material.thickness_mm)
+  bottom = face_height(index + 1, stack.plies.size, material.thickness_mm)
+  weaker(
+    strength.limit(material, stress.cooling, stress.loading(top)),
+    strength.limit(material, stress.cooling, stress.loading(bottom)),
+  )
+}
+
+fn weaker(a: Limit, b: Limit) -> Limit {
+  claim result.load_factor <= a.load_factor and result.load_factor <= b.load_factor
+
+  if a.load_factor.is_nan() or b.load_factor.is_nan() {
+    panic("the ranges of a job's numbers keep the arithmetic finite")
+  }
+
+  if b.load_factor < a.load_factor { b } else { a }
+}
+
+// Returns the least load factor of any ply, much sooner than `judge` does, for ranking stacks.
+// Of all the plies at one angle, the first to fail is the top one or the bottom one.
+pub fn least_load_factor(job: Job, stack: Stack) -> F64 {
+  laminate = Laminate(job.material, stack)
+  var least = F64.infinity()
+  for case in job.cases {
+    for group in laminate.groups {
+      stress = laminate.stress(group, case.load)
+      for height in [group.reach, -group.reach] {
+        limit = strength.limit(job.material, stress.cooling, stress.loading(height))
+        least = min(least, limit.load_factor)
+      }
+    }
+  }
+
+  least
+}

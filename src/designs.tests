@@ -1,0 +1,71 @@
+import ./angles { Angle }
+import ./matrices { Vector }
+import ./model
+import ./samples { Drawn, job_of, pull, stack_of }
+
+test "two plies carry just what their fibers can" {
+  expect approve(job_of([0], 2, [pull(374.9)]), stack_of([0])) is not none
+  expect approve(job_of([0], 2, [pull(375.1)]), stack_of([0])) is none
+}
+
+test "one bad load case, cooling or a broken rule is enough to refuse a stack" {
+  stack = stack_of([0, 90])
+  expect approve(job_of([0, 90], 2, [pull(100.0), pull(-100.0)]), stack) is not none
+  expect approve(job_of([0, 90], 2, [pull(100.0), pull(-1000.0)]), stack) is none
+  expect approve(job_of([0, 90], 2, [pull(100.0, -150.0)]), stack) is none
+  expect approve(job_of([0, 90], 1, [pull(100.0)]), stack) is none
+  expect approve(job_of([0], 2, [pull(100.0)]), stack) is none
+}
+
+test "a positive moment stretches the top ply and crushes the bottom one" {
+  bend = Load { ..pull(0.0), moments: Vector { x: 10.0 } }
+  verdicts = judge(job_of([0], 2, [pull(1.0), bend]), stack_of([0]))
+  expect verdicts.map(verdict => (verdict.limit.mode, verdict.case))
+    == [(:fiber_tension, 1), (:fiber_compression, 1)]
+}
+
+type Direction = Int where 0 <= it <= 12
+type Directions = List<Direction> where 1 <= it.size <= 6
+
+// The directions are multiples of 7.5 degrees. The opposite plies go inside all the others.
+fn drawn_stack(directions: Directions, has_middle: Bool) -> Stack {
+  outer: List<Angle> = directions.map(direction => angles.Degrees.units(direction * 75_000))
+  inner = outer.filter(angles.is_slanted).map(angle => angles.opposite(angle))
+  stack_of(outer + inner, if has_middle { 90 } else { none })
+}
+
+test "every ply's load factor matches the model's" (
+  directions: Directions,
+  has_middle: Bool,
+  cases: [Drawn; 2],
+) {
+  stack = drawn_stack(directions, has_middle)
+  job = job_of(stack.plies, 100, cases.map(case => case.load(10.0, 2.0)))
+  modeled = model.job_factors(job, stack.plies)
+  for index, verdict in judge(job, stack) {
+    expect model.agree(verdict.limit.load_factor, modeled[index])
+  }
+
+  expect model.agree(least_load_factor(job, stack), modeled.min() else panic("it has plies"))
+}
+
+test "the ends of the ranges give a load factor, and not a NaN" {
+  (modulus, strong) = (each(1e-12, 1e12), each(1e-12, 1e12))
+  material = Material {
+    ..samples.graphite,
+    thickness_mm: each(1e-12, 1e12),
+    e1_gpa: modulus,
+    e2_gpa: modulus.clamp(1e-4, 1e4),
+    g12_gpa: modulus,
+    nu12: 0.0,
+    alpha2_ppm_per_c: each(0.0, 1e12),
+    xt_mpa: strong,
+    yt_mpa: strong,
+    s_mpa: each(1e-12, 1e12),
+  }
+
+  part = Vector { x: each(0.0, 5e-324, 1e-160, 1e12), xy: each(0.0, -1e12) }
+  load = Load { forces: part, moments: part, degrees_above_cure: each(0.0, -1.0, -1e12) }
+  job = Job { ..job_of([0], 9, [load]), material }
+  expect judge(job, stack_of([30, 0, -30], 90)).all(verdict => verdict.limit.load_factor >= 0.0)
+}
