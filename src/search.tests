@@ -1,0 +1,62 @@
+import ./angles { Angle }
+import ./model
+import ./samples { Drawn, job_of, pull }
+
+fn chosen(job: Job, max_plies: Int) -> Text {
+  match choose(job, max_plies) {
+    :passing(design) => design.stack.notation()
+    :closest(best) => "closest {best.map(found => found.stack.notation()) else "none"}"
+  }
+}
+
+// Each ply carries 187.5 N/mm along its fibers.
+test "a pull takes just enough plies along it" {
+  expect chosen(job_of([0, 45, -45, 90], 9, [pull(180.0)]), 9) == "[(0)]s"
+  expect chosen(job_of([0, 45, -45, 90], 9, [pull(190.0)]), 9) == "[0]s"
+  expect chosen(job_of([90, 45, -45, 0], 9, [pull(900.0)]), 9) == "[0/0/(0)]s"
+}
+
+test "if nothing passes, the closest stack is reported" {
+  expect chosen(job_of([0], 9, [pull(900.0)]), 4) == "closest [0/0]s"
+  expect chosen(job_of([0], 3, [pull(900.0)]), 9) == "closest [0/(0)]s"
+  expect chosen(job_of([45, -45], 1, [pull(1.0)]), 9) == "closest none"
+}
+
+// Lists every symmetric stack of this many plies, balanced or not.
+fn palindromes(permitted: [Angle], size: Int) -> List<List<Angle>> {
+  if size == 0 { return [[]] }
+  if size == 1 { return permitted.map(angle => [angle]) }
+  palindromes(permitted, size - 2)
+    .flat_map(core => permitted.map(angle => [angle] + core + [angle]))
+}
+
+fn modeled_best(job: Job, size: Int) -> F64? {
+  palindromes(job.rules.angles, size)
+    .filter(plies => plies.count(ply => ply == 45) == plies.count(ply => ply == -45))
+    .filter(plies => plies.chunks_by(ply => ply).all(run => run.size <= job.rules.max_run))
+    .filter_map(plies => model.job_factors(job, plies).min())
+    .max()
+}
+
+type SmallRun = Int where 1 <= it <= 4
+
+test "the choice is the model's lightest stack, and its strongest of that weight" (
+  case: Drawn,
+  max_run: SmallRun,
+  has_bending: Bool,
+) {
+  // The odd sizes of these steps keep a load from being exactly what a stack can carry.
+  job = job_of([0, 45, -45, 90], max_run, [case.load(6.1, if has_bending { 0.31 } else { 0.0 })])
+  outcome = choose(job, 7)
+  for size in 1..=7 {
+    best = modeled_best(job, size) else continue
+    if best < 1.0 { continue }
+
+    :passing(design) = outcome else panic("the model found a passing stack of {size} plies")
+    expect design.stack.plies.size == size
+    expect model.agree(designs.least_load_factor(job, design.stack), best)
+    return
+  }
+
+  expect outcome is :closest(_)
+}
