@@ -118,3 +118,16 @@ pub fn least_load_factor(job: Job, stack: Stack) -> F64 {
 
   least
 }
+
+// Returns the most of any ply's strength that's used with no load, at any case's temperature.
+pub fn cooling_share(job: Job, stack: Stack) -> F64 {
+  laminate = Laminate(job.material, stack)
+  var most = 0.0
+  for case in job.cases {
+    for group in laminate.groups {
+      most = max(most, strength.share_used(job.material, laminate.stress(group, case.load).cooling))
+    }
+  }
+
+  most
+}

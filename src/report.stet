@@ -1,0 +1,93 @@
+// Puts a search's outcome into words. Every figure of strength is rounded toward the safe side.
+import printf
+import unicode
+import ./angles
+import ./designs { Design, Verdict, cooling_share, judge }
+import ./jobs { Job }
+import ./stacks { Stack }
+
+pub fn describe_design(job: Job, design: Design) -> Text {
+  stack = design.stack
+  thickness_mm = F64(stack.plies.size) * job.material.thickness_mm
+  kg_per_m2 = thickness_mm / 1000.0 * job.material.density_kg_m3
+  cooling_percent = (cooling_share(job, stack) * 100.0).ceil()
+
+  lines: List<Text> = [
+    "Lightest passing stack: {stack.notation()}",
+    "{count_plies(stack.plies.size)}, {thickness_mm.to_fixed(3)} mm, {kg_per_m2.to_fixed(3)} kg/m²",
+    "",
+    first_failure(job, design),
+    "Cooling alone uses up to {cooling_percent}% of a ply's strength.",
+    "",
+    ply_table(job, design),
+  ]
+
+  lines.join("\n")
+}
+
+// Says what was wrong with the strongest stack, so that the designer knows what to change.
+pub fn describe_closest(job: Job, closest: Stack?, max_plies: Int) -> Text {
+  heading = "Found no passing stack of up to {count_plies(max_plies)}."
+  stack = closest else return "{heading}\nNone can be built from these angles with this max_run."
+  verdicts = judge(job, stack)
+  index = weakest_ply(verdicts)
+  percent = (verdicts[index].limit.load_factor * 100.0).floor()
+  failure = describe_failure(job, stack, index, verdicts[index])
+
+  detail = if verdicts[index].limit.load_factor == 0.0 {
+    "Every stack that was tried breaks from cooling alone, such as {stack.notation()}"
+  } else {
+    "The closest has {count_plies(stack.plies.size)}, and fails at {percent}% of its load"
+  }
+
+  "{heading}\n{detail}: {failure}."
+}
+
+fn count_plies(count: Int) -> Text { count.with_noun("ply", "plies") }
+
+// A tie goes to the ply nearest the top.
+fn weakest_ply(verdicts: [Verdict]) -> Size {
+  verdicts.find_min_by(verdict => verdict.limit.load_factor) else panic("a stack has plies")
+}
+
+fn first_failure(job: Job, design: Design) -> Text {
+  index = weakest_ply(design.verdicts)
+  verdict = design.verdicts[index]
+  if not verdict.limit.load_factor.is_finite() { return "No ply carries any load." }
+
+  failure = describe_failure(job, design.stack, index, verdict)
+  "First to fail: {failure}, with a margin of {margin(verdict.limit.load_factor)}."
+}
+
+fn describe_failure(job: Job, stack: Stack, index: Size, verdict: Verdict) -> Text {
+  case = printf.replace_control_chars(job.cases[verdict.case].name)
+  "ply {index + 1} ({angles.text(stack.plies[index])}°), by {verdict.limit.mode.label} in \"{case}\""
+}
+
+fn ply_table(job: Job, design: Design) -> Text {
+  least = design.verdicts[weakest_ply(design.verdicts)].limit.load_factor
+  var rows: List<List<Text>> = [["ply", "angle", "margin", "likely failure", "load case"]]
+  for index, verdict in design.verdicts {
+    limit = verdict.limit
+    var row: List<Text> = ["{index + 1}", angles.text(design.stack.plies[index])]
+    if limit.load_factor.is_finite() {
+      row.append([margin(limit.load_factor), limit.mode.label, job.cases[verdict.case].name])
+      if limit.load_factor == least { row.push("<- first") }
+    } else {
+      row.push("no load")
+    }
+
+    rows.push(row)
+  }
+
+  unicode.format_table(rows, [:right, :right, :right])
+}
+
+// Returns how much the load can grow before the ply fails.
+fn margin(load_factor: F64) -> Text {
+  percent = ((load_factor - 1.0) * 1000.0).floor() / 10.0
+  if percent > 9999.0 { ">9999%" } else { "+{percent.to_fixed(1)}%" }
+}
+
+expect margin(1.0) == "+0.0%" and margin(1.12399) == "+12.3%" and margin(2.5) == "+150.0%"
+expect margin(1e200) == ">9999%"
