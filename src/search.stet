@@ -3,6 +3,7 @@
 import ./candidates { Candidate, keep_stronger, possible_middles }
 import ./designs { Design, approve, survives }
 import ./jobs { Job }
+import ./mixes
 import ./stacks { obeys }
 
 // The closest stack is none if the rules allowed no stack at all.
@@ -15,7 +16,7 @@ pub fn choose(job: Job, max_plies: Int) -> Outcome {
 
   var closest: Candidate? = none
   for ply_count in 1..=max_plies {
-    best = best_of_every_order(job, ply_count) else continue
+    best = best_stack(job, ply_count) else continue
     if best.load_factor >= 1.0 and approve(job, best.stack) is some(design) {
       return :passing(design)
     }
@@ -24,6 +25,26 @@ pub fn choose(job: Job, max_plies: Int) -> Outcome {
   }
 
   :closest(closest)
+}
+
+fn best_stack(job: Job, ply_count: Int) -> Candidate? {
+  if job.has_bending() {
+    best_of_every_order(job, ply_count)
+  } else {
+    best_of_every_mix(job, ply_count)
+  }
+}
+
+fn best_of_every_mix(job: Job, ply_count: Int) -> Candidate? {
+  var best: Candidate? = none
+  for middle in possible_middles(job.rules.angles, ply_count) {
+    mixes.each_mix(mixes.families(job.rules.angles), ply_count / 2, mix => {
+      half = mixes.arrange(mix, middle, job.rules.max_run) else return
+      keep_stronger(edit best, Candidate.of(job, half, middle))
+    })
+  }
+
+  best
 }
 
 fn best_of_every_order(job: Job, ply_count: Int) -> Candidate? {

@@ -60,3 +60,26 @@ test "the choice is the model's lightest stack, and its strongest of that weight
 
   expect outcome is :closest(_)
 }
+
+test "with no bending, the best mix is as strong as the best order" (
+  case: Drawn,
+  max_run: SmallRun,
+) {
+  job = job_of([0, 30, -30, 60, -60, 90], max_run, [case.load(10.0, 0.0)])
+  for ply_count in 8..=9 {
+    (by_mix, by_order) = (best_of_every_mix(job, ply_count), best_of_every_order(job, ply_count))
+    expect (by_mix is none) == (by_order is none)
+    if by_mix is some(a) and by_order is some(b) {
+      expect model.agree(a.load_factor, b.load_factor)
+    }
+  }
+}
+
+test "a thick stack gets just enough other plies to break up its runs" {
+  :passing(design) = choose(job_of([0, 45, -45], 4, [pull(6000.0)]), 200) else panic("one passes")
+  expect design.stack.plies.chunks_by(ply => ply).all(run => run.size <= 4)
+
+  // Slanted plies come in fours. Eight would make nine runs, which can't hold this many at 0.
+  expect design.stack.plies.count(ply => ply == 0) > 9 * 4
+  expect design.stack.plies.count(ply => ply != 0) == 12
+}

@@ -1,0 +1,39 @@
+import ./stacks { Rules, Stack }
+
+fn mixes_of(from: [Angle], size: Int) -> List<Text> {
+  var found = List<Text>()
+  each_mix(from, size, mix => {
+    found.push(mix.map(share => "{share.count}x{angles.text(share.angle)}").join(" "))
+  })
+
+  found
+}
+
+test "each balanced mix is visited once" {
+  expect mixes_of(families([0, 45, -45, 90]), 3)
+    == ["1x0 1x45 1x-45", "1x0 2x90", "2x0 1x90", "3x0", "1x45 1x-45 1x90", "3x90"]
+  expect mixes_of([30], 3).is_empty()
+  expect mixes_of([30], 0) == [""]
+}
+
+// Tries every way to add the remaining plies to `half`.
+fn has_order(half: [Angle], remaining: [Angle], middle: Angle?, rules: Rules) -> Bool {
+  if remaining.is_empty() { return Stack.mirror(half, middle, rules) is not none }
+  rules.angles.any(angle => {
+    at = remaining.find(angle) else return false
+    has_order(half + [angle], remaining[..at] + remaining[at + 1..], middle, rules)
+  })
+}
+
+test "a mix is arranged whenever any order of it obeys the run limit" {
+  rules = Rules { angles: [0, 45, -45, 90], max_run: each(1..=4) }
+  middle: Angle? = each(none, 0, 90)
+  each_mix(families(rules.angles), each(1..=9), mix => {
+    plies = mix.flat_map(share => List.filled(share.count, share.angle))
+    arranged = arrange(mix, middle, rules.max_run)
+    expect (arranged is not none) == has_order([], plies, middle, rules)
+    if arranged is some(half) {
+      expect half.sorted() == plies.sorted() and Stack.mirror(half, middle, rules) is not none
+    }
+  })
+}
