@@ -62,3 +62,15 @@ pub fn arrange(mix: [Share], middle: Angle?, max_run: MaxRun) -> List<Angle>? {
 
   outward.reversed()
 }
+
+// Returns how many mixes `each_mix` would visit. It's a float because it can be astronomical.
+pub fn mix_count(from: [Angle], size: Int) -> F64 {
+  var ways = List.filled(size + 1, 0.0)
+  ways[0] = 1.0
+  for family in from {
+    width = unit(family).size
+    for plies in width..=size { ways[plies] += ways[plies - width] }
+  }
+
+  ways[size]
+}

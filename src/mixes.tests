@@ -16,6 +16,11 @@ test "each balanced mix is visited once" {
   expect mixes_of([30], 0) == [""]
 }
 
+test "mixes are counted without visiting them" {
+  size = each(0..12)
+  expect mix_count([0, 30, 60, 90], size) == F64(mixes_of([0, 30, 60, 90], size).size)
+}
+
 // Tries every way to add the remaining plies to `half`.
 fn has_order(half: [Angle], remaining: [Angle], middle: Angle?, rules: Rules) -> Bool {
   if remaining.is_empty() { return Stack.mirror(half, middle, rules) is not none }

@@ -1,6 +1,7 @@
 import ./angles { Angle }
 import ./model
 import ./samples { Drawn, job_of, pull }
+import ./annealing
 
 fn chosen(job: Job, max_plies: Int) -> Text {
   match choose(job, max_plies) {
@@ -82,4 +83,18 @@ test "a thick stack gets just enough other plies to break up its runs" {
   // Slanted plies come in fours. Eight would make nine runs, which can't hold this many at 0.
   expect design.stack.plies.count(ply => ply == 0) > 9 * 4
   expect design.stack.plies.count(ply => ply != 0) == 12
+}
+
+// Annealing promises no best answer, so this uses fixed loads. It catches a change that weakens it.
+test "annealing finds as strong a stack as trying every order does" {
+  set_time_limit(120s)
+  case = each(
+    Drawn { forces: [9, 2, 3], moments: [4, 0, 0], chill: 5 },
+    Drawn { forces: [-9, 3, 0], moments: [0, 5, -3], chill: 8 },
+    Drawn { forces: [0, 0, 0], moments: [-9, 2, 5], chill: 0 },
+  )
+  job = job_of([0, 45, -45, 90], each(1, 3), [case.load(20.0, 5.0)])
+  best = best_of_every_order(job, 15) else panic("the rules allow a stack")
+  found = annealing.best_found(job, 15) else panic("annealing found no stack")
+  expect model.agree(found.load_factor, best.load_factor)
 }

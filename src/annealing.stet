@@ -1,0 +1,145 @@
+// Simulated annealing, for thicknesses that have too many stacks to try them all. It may miss the
+// strongest one. Its seed is fixed, so the same job always gives the same answer.
+import random { Rng }
+import ./angles { Angle, is_slanted, opposite }
+import ./candidates { Candidate, keep_stronger, possible_middles }
+import ./jobs { Job }
+import ./mixes { Share }
+
+// The effort was tuned by comparing the results with those of trying every stack.
+const max_rounds = 32
+const starts_per_round = 100
+const base_steps = 1000
+const steps_per_ply = 20
+
+pub fn best_found(job: Job, ply_count: Int) -> Candidate? {
+  var rng = random.new(u64(ply_count)), best: Candidate? = none
+  families = mixes.families(job.rules.angles).sorted()
+  for round in 1..=max_rounds {
+    start = best_start(job, families, ply_count, edit rng) else continue
+    keep_stronger(edit best, anneal(job, families, start, edit rng))
+    if best is some(found) and is_hopeless(found.load_factor, round) { break }
+  }
+
+  best
+}
+
+// Each round gains less than the last, so the effort goes to the thicknesses that nearly pass.
+fn is_hopeless(load_factor: F64, rounds_done: Int) -> Bool {
+  load_factor < 1.0 - 0.6 / F64(rounds_done).sqrt()
+}
+
+// Returns the strongest of some random mixes.
+fn best_start(job: Job, families: [Angle], ply_count: Int, edit rng: Rng) -> Candidate? {
+  middles = possible_middles(job.rules.angles, ply_count)
+  var best: Candidate? = none
+  for _ in 0..starts_per_round {
+    middle = try rng.choice(middles)
+    mix = random_mix(families, ply_count / 2, edit rng) else continue
+    half = mixes.arrange(mix, middle, job.rules.max_run) else continue
+    keep_stronger(edit best, Candidate.of(job, half, middle))
+  }
+
+  best
+}
+
+// Strong stacks have few families, since each angle is one more way to fail. Three are enough to
+// give any stiffness in the plane that more could.
+fn random_mix(families: [Angle], size: Int, edit rng: Rng) -> List<Share>? {
+  var mix = List<Share>(), plies_left = size
+  chosen = rng.sample(families, min(rng.between(1, 3), families.size))
+  for index, family in chosen {
+    members = mixes.unit(family)
+    room = plies_left / members.size
+    count = if index == chosen.size - 1 { room } else { rng.between(0, room) }
+    for angle in members { mix.push(Share { angle, count }) }
+    plies_left -= count * members.size
+  }
+
+  // An odd ply can only go at 0 or 90.
+  if plies_left == 1 {
+    angle = try rng.choice(families.filter(family => not is_slanted(family)))
+    if edit mix.first_where(share => share.angle == angle) is some(share) {
+      share.count += 1
+    } else {
+      mix.push(Share { angle, count: 1 })
+    }
+  }
+
+  mix
+}
+
+fn anneal(job: Job, families: [Angle], start: Candidate, edit rng: Rng) -> Candidate {
+  ply_count = start.stack.plies.size
+  if ply_count == 1 { return start }  // There's no half to change.
+
+  middles = possible_middles(job.rules.angles, ply_count)
+  steps = base_steps + steps_per_ply * ply_count
+  var current = start, best = start
+  for step in 0..steps {
+    var half = copy current.stack.half(), middle = current.stack.middle()
+    change(edit half, families, edit rng)
+    if rng.chance(0.1) { middle = middles[rng.below(middles.size)] }
+    next = Candidate.of(job, half, middle) else continue
+
+    // At first it may lose up to three plies' worth of strength in a step, and by the end nothing.
+    tolerance = 3.0 * rng.float() * (1.0 - F64(step) / F64(steps)) / F64(ply_count)
+    if next.load_factor < current.load_factor * (1.0 - tolerance) { continue }
+    if next.load_factor > best.load_factor { best = next }
+    current = next
+  }
+
+  best
+}
+
+type Move = swap | shift | flip | replace_ply | replace_family
+
+// Makes a random change that keeps the half balanced. It may make a run too long.
+fn change(edit half: List<Angle>, families: [Angle], edit rng: Rng) {
+  (i, j) = (rng.below(half.size), rng.below(half.size))
+  match Move.all[rng.below(Move.all.size)] {
+    :swap => half.swap(i, j)
+    :shift => {
+      ply = half.remove(i)
+      half.insert(j, ply)
+    }
+    :flip => half[min(i, j)..max(i, j) + 1].reverse()
+    :replace_ply => {
+      family = other_family(half[i], families, edit rng)
+      replace_ply(edit half, i, j, family)
+    }
+    :replace_family => {
+      replaced = half[i].abs()
+      family = other_family(replaced, families, edit rng)
+      for at in 0..half.size {
+        if half[at].abs() == replaced { replace_ply(edit half, at, at, family) }
+      }
+    }
+  }
+}
+
+// Half the time this is a neighboring family, which matters when there are many.
+fn other_family(angle: Angle, families: [Angle], edit rng: Rng) -> Angle {
+  if rng.chance(0.5) { return families[rng.below(families.size)] }
+
+  at = families.find(angle.abs()) else panic("a permitted angle has a family")
+  families[(at + if rng.chance(0.5) { 1 } else { -1 }).floor_mod(families.size)]
+}
+
+// Turns the ply at `at` to this family. If either is slanted, a second ply has to turn too. That's
+// the first suitable one from `partner_from` on, and if there's none, nothing changes.
+fn replace_ply(edit half: [Angle], at: Size, partner_from: Size, family: Angle) {
+  replaced = half[at]
+  if not is_slanted(replaced) and not is_slanted(family) {
+    half[at] = family
+    return
+  }
+
+  for offset in 0..half.size {
+    partner = (partner_from + offset) % half.size
+    if partner == at or half[partner] != opposite(replaced) { continue }
+    half[at] = if replaced < 0 { opposite(family) } else { family }
+    half[partner] = opposite(half[at])
+    return
+  }
+}
