@@ -1,5 +1,6 @@
-Lightest passing stack: [0/0/45/-45/(0)]s
+Lightest passing stack found: [0/0/45/-45/(0)]s
 9 plies, 1.125 mm, 1.800 kg/m²
+No lighter stack passes.
 
 First to fail: ply 4 (-45°), by matrix tension in "cruise", with a margin of +5.9%.
 Cooling alone uses up to 53% of a ply's strength.

@@ -27,10 +27,13 @@ fn main() -> u8 {
   }
 
   job = jobs.parse(source) catch e { return complain(exit_bad_input, e.message) }
-  match search.choose(job, options.max_plies) {
-    :passing(design) => print(report.describe_design(job, design))
+  outcome = search.choose(job, options.max_plies)
+  match outcome.finding {
+    :passing(design) => print(report.describe_design(job, design, outcome.ruled_out))
     :closest(best) => {
-      io.print_error(report.describe_closest(job, best?.stack, options.max_plies))
+      io.print_error(
+        report.describe_closest(job, best?.stack, options.max_plies, outcome.ruled_out)
+      )
       exit_none_passes
     }
   }

@@ -53,6 +53,19 @@ test "rules that allow no stack are blamed" with scenarios {
   })
 }
 
+test "a search that couldn't try every stack says so" with scenarios {
+  job = job_with(
+    `"angles": [0, 15, -15, 30, -30, 45, -45, 60, -60, 75, -75, 90], "max_run": 2, "cure_temperature_c": 20`,
+    `{"name": "a", "mx": 400, "my": 100}`,
+  )
+  caveat = "Above 11 plies, not every stack was tried"
+  with_tool(() => {
+    report = run_command("-", input: job).stdout
+    expect report.contains(caveat) and not report.contains("No lighter stack passes")
+    expect run_command("- --max-plies 12", input: job).stderr.contains(caveat)
+  })
+}
+
 test "with no load, there's no margin to print" with scenarios {
   job = job_with(`"angles": [0], "max_run": 1, "cure_temperature_c": 20`, `{"name": "a"}`)
   with_tool(() => {

@@ -6,15 +6,16 @@ import ./designs { Design, Verdict, cooling_share, judge }
 import ./jobs { Job }
 import ./stacks { Stack }
 
-pub fn describe_design(job: Job, design: Design) -> Text {
+pub fn describe_design(job: Job, design: Design, ruled_out: Int) -> Text {
   stack = design.stack
   thickness_mm = F64(stack.plies.size) * job.material.thickness_mm
   kg_per_m2 = thickness_mm / 1000.0 * job.material.density_kg_m3
   cooling_percent = (cooling_share(job, stack) * 100.0).ceil()
 
   lines: List<Text> = [
-    "Lightest passing stack: {stack.notation()}",
+    "Lightest passing stack found: {stack.notation()}",
     "{count_plies(stack.plies.size)}, {thickness_mm.to_fixed(3)} mm, {kg_per_m2.to_fixed(3)} kg/m²",
+    if ruled_out == stack.plies.size - 1 { "No lighter stack passes." } else { caveat(ruled_out) },
     "",
     first_failure(job, design),
     "Cooling alone uses up to {cooling_percent}% of a ply's strength.",
@@ -26,8 +27,10 @@ pub fn describe_design(job: Job, design: Design) -> Text {
 }
 
 // Says what was wrong with the strongest stack, so that the designer knows what to change.
-pub fn describe_closest(job: Job, closest: Stack?, max_plies: Int) -> Text {
-  heading = "Found no passing stack of up to {count_plies(max_plies)}."
+pub fn describe_closest(job: Job, closest: Stack?, max_plies: Int, ruled_out: Int) -> Text {
+  var heading = "Found no passing stack of up to {count_plies(max_plies)}."
+  if ruled_out < max_plies { heading.add("\n{caveat(ruled_out)}") }
+
   stack = closest else return "{heading}\nNone can be built from these angles with this max_run."
   verdicts = judge(job, stack)
   index = weakest_ply(verdicts)
@@ -41,6 +44,10 @@ pub fn describe_closest(job: Job, closest: Stack?, max_plies: Int) -> Text {
   }
 
   "{heading}\n{detail}: {failure}."
+}
+
+fn caveat(ruled_out: Int) -> Text {
+  "Above {count_plies(ruled_out)}, not every stack was tried, so one may have been missed."
 }
 
 fn count_plies(count: Int) -> Text { count.with_noun("ply", "plies") }

@@ -1,37 +1,66 @@
 // Searches thicker and thicker stacks until one passes. Every ply weighs the same, so the first
 // thickness that passes is the lightest.
+import ./annealing
 import ./candidates { Candidate, keep_stronger, possible_middles }
 import ./designs { Design, approve, survives }
 import ./jobs { Job }
 import ./mixes
 import ./stacks { obeys }
 
+// A thickness with more stacks to try than these is annealed. Each takes a fraction of a second.
+const max_orders = 600_000.0
+const max_mixes = 20_000.0
+
 // The closest stack is none if the rules allowed no stack at all.
-pub type Outcome = passing(Design) | closest(Candidate?)
+pub type Finding = passing(Design) | closest(Candidate?)
+
+// No stack of up to `ruled_out` plies passes. Thicker ones may have been missed.
+pub data Outcome { finding: Finding, ruled_out: Int }
 
 pub fn choose(job: Job, max_plies: Int) -> Outcome {
-  claim if result is :passing(design) {
+  claim if result.finding is :passing(design) {
     obeys(design.stack.plies, job.rules) and survives(job, design.stack)
   }
 
-  var closest: Candidate? = none
+  var closest: Candidate? = none, ruled_out = 0
   for ply_count in 1..=max_plies {
-    best = best_stack(job, ply_count) else continue
-    if best.load_factor >= 1.0 and approve(job, best.stack) is some(design) {
-      return :passing(design)
+    method = method_for(job, ply_count)
+    best = best_stack(job, ply_count, method)
+    if best is some(found) and found.load_factor >= 1.0 {
+      if approve(job, found.stack) is some(design) {
+        return Outcome { finding: :passing(design), ruled_out }
+      }
+    } else if method != :annealing and ruled_out == ply_count - 1 {
+      ruled_out = ply_count
     }
 
     keep_stronger(edit closest, best)
   }
 
-  :closest(closest)
+  Outcome { finding: :closest(closest), ruled_out }
 }
 
-fn best_stack(job: Job, ply_count: Int) -> Candidate? {
+type Method = every_order | every_mix | annealing
+
+fn method_for(job: Job, ply_count: Int) -> Method {
+  permitted = job.rules.angles
+  middles = F64(possible_middles(permitted, ply_count).size)
+  if middles == 0.0 { return :every_order }  // There's nothing to try.
+
   if job.has_bending() {
-    best_of_every_order(job, ply_count)
+    orders = middles * F64(permitted.size).powi(ply_count / 2)
+    if orders <= max_orders { :every_order } else { :annealing }
   } else {
-    best_of_every_mix(job, ply_count)
+    count = middles * mixes.mix_count(mixes.families(permitted), ply_count / 2)
+    if count <= max_mixes { :every_mix } else { :annealing }
+  }
+}
+
+fn best_stack(job: Job, ply_count: Int, method: Method) -> Candidate? {
+  match method {
+    :every_order => best_of_every_order(job, ply_count)
+    :every_mix => best_of_every_mix(job, ply_count)
+    :annealing => annealing.best_found(job, ply_count)
   }
 }
 

@@ -1,10 +1,10 @@
 import ./angles { Angle }
+import ./laminates { Load }
 import ./model
 import ./samples { Drawn, job_of, pull }
-import ./annealing
 
 fn chosen(job: Job, max_plies: Int) -> Text {
-  match choose(job, max_plies) {
+  match choose(job, max_plies).finding {
     :passing(design) => design.stack.notation()
     :closest(best) => "closest {best.map(found => found.stack.notation()) else "none"}"
   }
@@ -48,18 +48,18 @@ test "the choice is the model's lightest stack, and its strongest of that weight
 ) {
   // The odd sizes of these steps keep a load from being exactly what a stack can carry.
   job = job_of([0, 45, -45, 90], max_run, [case.load(6.1, if has_bending { 0.31 } else { 0.0 })])
-  outcome = choose(job, 7)
+  Outcome { finding, ruled_out } = choose(job, 7)
   for size in 1..=7 {
     best = modeled_best(job, size) else continue
     if best < 1.0 { continue }
 
-    :passing(design) = outcome else panic("the model found a passing stack of {size} plies")
-    expect design.stack.plies.size == size
+    :passing(design) = finding else panic("the model found a passing stack of {size} plies")
+    expect design.stack.plies.size == size and ruled_out == size - 1
     expect model.agree(designs.least_load_factor(job, design.stack), best)
     return
   }
 
-  expect outcome is :closest(_)
+  expect finding is :closest(_) and ruled_out == 7
 }
 
 test "with no bending, the best mix is as strong as the best order" (
@@ -77,7 +77,8 @@ test "with no bending, the best mix is as strong as the best order" (
 }
 
 test "a thick stack gets just enough other plies to break up its runs" {
-  :passing(design) = choose(job_of([0, 45, -45], 4, [pull(6000.0)]), 200) else panic("one passes")
+  :passing(design) =
+    choose(job_of([0, 45, -45], 4, [pull(6000.0)]), 200).finding else panic("one passes")
   expect design.stack.plies.chunks_by(ply => ply).all(run => run.size <= 4)
 
   // Slanted plies come in fours. Eight would make nine runs, which can't hold this many at 0.
@@ -97,4 +98,23 @@ test "annealing finds as strong a stack as trying every order does" {
   best = best_of_every_order(job, 15) else panic("the rules allow a stack")
   found = annealing.best_found(job, 15) else panic("annealing found no stack")
   expect model.agree(found.load_factor, best.load_factor)
+}
+
+test "an annealed stack obeys the rules, and the model finds that every ply survives" (
+  cases: [Drawn; 2],
+  max_run: SmallRun,
+) {
+  set_time_limit(120s)
+
+  // With this many angles, annealing starts at six plies. These loads never need sixty.
+  permitted: List<Angle> = List.filled_by(90, i => angles.Degrees.units((i - 44) * 20_000))
+  loads = cases.map(case => Load { ..case.load(10.0, 2.0), degrees_above_cure: -50.0 })
+  job = job_of(permitted, max_run, loads)
+  :passing(design) = choose(job, 60).finding else panic("no stack was found")
+  plies = design.stack.plies
+  expect plies == plies.reversed() and plies.all(ply => permitted.has(ply))
+  expect plies.chunks_by(ply => ply).all(run => run.size <= max_run)
+  expect plies.filter(ply => ply != 90).sorted()
+    == plies.filter(ply => ply != 90).map(ply => -ply).sorted()
+  expect model.job_factors(job, plies).all(factor => factor >= 1.0 - 1e-9)
 }

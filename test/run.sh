@@ -36,7 +36,7 @@ END
 # Four plies along the load can carry 750 N/mm.
 write_job '0, 45, -45, 90' '{"name": "pull", "nx": 600}'
 expect_exit 0 "$PROGRAM" job.json
-expect_text out 'stack: [0/0]s'
+expect_text out 'stack found: [0/0]s'
 expect_text out '4 plies, 0.500 mm, 0.800 kg/m²'
 expect_text out 'fiber tension'
 
