@@ -66,6 +66,18 @@ test "a search that couldn't try every stack says so" with scenarios {
   })
 }
 
+test "rounding noise doesn't show as cooling stress, or break a tie" with scenarios {
+  settings = `, "max_run": 4, "cure_temperature_c": 120`
+  with_tool(() => {
+    one_angle = job_with(`"angles": [90]` + settings, `{"name": "a", "ny": 180}`)
+    expect run_command("-", input: one_angle).stdout.contains("uses up to 0% of")
+
+    even_pull =
+      job_with(`"angles": [15, -15, 75, -75]` + settings, `{"name": "a", "nx": 180, "ny": 180}`)
+    expect run_command("-", input: even_pull).stdout.count("<- first") == 8
+  })
+}
+
 test "with no load, there's no margin to print" with scenarios {
   job = job_with(`"angles": [0], "max_run": 1, "cure_temperature_c": 20`, `{"name": "a"}`)
   with_tool(() => {

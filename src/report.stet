@@ -6,11 +6,14 @@ import ./designs { Design, Verdict, cooling_share, judge }
 import ./jobs { Job }
 import ./stacks { Stack }
 
+// Plies whose load factors differ by less than this share fail together.
+const rounding_noise = 1e-9
+
 pub fn describe_design(job: Job, design: Design, ruled_out: Int) -> Text {
   stack = design.stack
   thickness_mm = F64(stack.plies.size) * job.material.thickness_mm
   kg_per_m2 = thickness_mm / 1000.0 * job.material.density_kg_m3
-  cooling_percent = (cooling_share(job, stack) * 100.0).ceil()
+  cooling_percent = (cooling_share(job, stack) * 100.0).round_to(6).ceil()
 
   lines: List<Text> = [
     "Lightest passing stack found: {stack.notation()}",
@@ -79,7 +82,7 @@ fn ply_table(job: Job, design: Design) -> Text {
     var row: List<Text> = ["{index + 1}", angles.text(design.stack.plies[index])]
     if limit.load_factor.is_finite() {
       row.append([margin(limit.load_factor), limit.mode.label, job.cases[verdict.case].name])
-      if limit.load_factor == least { row.push("<- first") }
+      if limit.load_factor <= least * (1.0 + rounding_noise) { row.push("<- first") }
     } else {
       row.push("no load")
     }
