@@ -12,25 +12,56 @@ const starts_per_round = 100
 const base_steps = 1000
 const steps_per_ply = 20
 
-pub fn best_found(job: Job, ply_count: Int) -> Candidate? {
+// `thinner` has the best stacks of the last few thicknesses, so that the work on them isn't lost.
+pub fn best_found(job: Job, ply_count: Int, thinner: [Candidate]) -> Candidate? {
   var rng = random.new(u64(ply_count)), best: Candidate? = none
   families = mixes.families(job.rules.angles).sorted()
   for round in 1..=max_rounds {
-    start = best_start(job, families, ply_count, edit rng) else continue
-    keep_stronger(edit best, anneal(job, families, start, edit rng))
-    if best is some(found) and is_hopeless(found.load_factor, round) { break }
+    // A thickened stack usually beats a random one, so every other round starts afresh.
+    var start = best_random_mix(job, families, ply_count, edit rng)
+    if round % 2 == 1 {
+      keep_stronger(edit start, best_thickened(job, families, ply_count, thinner, edit rng))
+    }
+
+    keep_stronger(edit best, anneal(job, families, start else continue, edit rng))
+    if best is some(found) and is_hopeless(found, round) { break }
   }
 
   best
 }
 
 // Each round gains less than the last, so the effort goes to the thicknesses that nearly pass.
-fn is_hopeless(load_factor: F64, rounds_done: Int) -> Bool {
-  load_factor < 1.0 - 0.6 / F64(rounds_done).sqrt()
+// The thicker a stack is, the less one misplaced ply costs it.
+fn is_hopeless(found: Candidate, rounds_done: Int) -> Bool {
+  possible_gain = min(0.6, 12.0 / F64(found.stack.plies.size)) / F64(rounds_done).sqrt()
+  found.load_factor < 1.0 - possible_gain
 }
 
-// Returns the strongest of some random mixes.
-fn best_start(job: Job, families: [Angle], ply_count: Int, edit rng: Rng) -> Candidate? {
+// Returns the strongest of some stacks that are made by adding random plies to thinner ones.
+fn best_thickened(
+  job: Job,
+  families: [Angle],
+  ply_count: Int,
+  thinner: [Candidate],
+  edit rng: Rng,
+) -> Candidate? {
+  middles = possible_middles(job.rules.angles, ply_count)
+  var best: Candidate? = none
+  for _ in 0..starts_per_round {
+    base = try rng.choice(thinner)
+    var half = copy base.stack.half()
+    added = random_mix(families, ply_count / 2 - half.size, edit rng) else continue
+    for share in added {
+      for _ in 0..share.count { half.insert(rng.between(0, half.size), share.angle) }
+    }
+
+    keep_stronger(edit best, Candidate.of(job, half, try rng.choice(middles)))
+  }
+
+  best
+}
+
+fn best_random_mix(job: Job, families: [Angle], ply_count: Int, edit rng: Rng) -> Candidate? {
   middles = possible_middles(job.rules.angles, ply_count)
   var best: Candidate? = none
   for _ in 0..starts_per_round {

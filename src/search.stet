@@ -11,6 +11,9 @@ import ./stacks { obeys }
 const max_orders = 600_000.0
 const max_mixes = 20_000.0
 
+// A slanted pair adds four plies, so annealing looks that far back for a stack to thicken.
+const recent_kept = 4
+
 // The closest stack is none if the rules allowed no stack at all.
 pub type Finding = passing(Design) | closest(Candidate?)
 
@@ -22,10 +25,10 @@ pub fn choose(job: Job, max_plies: Int) -> Outcome {
     obeys(design.stack.plies, job.rules) and survives(job, design.stack)
   }
 
-  var closest: Candidate? = none, ruled_out = 0
+  var closest: Candidate? = none, recent = List<Candidate>(), ruled_out = 0
   for ply_count in 1..=max_plies {
     method = method_for(job, ply_count)
-    best = best_stack(job, ply_count, method)
+    best = best_stack(job, ply_count, method, recent)
     if best is some(found) and found.load_factor >= 1.0 {
       if approve(job, found.stack) is some(design) {
         return Outcome { finding: :passing(design), ruled_out }
@@ -34,6 +37,7 @@ pub fn choose(job: Job, max_plies: Int) -> Outcome {
       ruled_out = ply_count
     }
 
+    if best is some(found) { recent = recent.last_items(recent_kept - 1) + [found] }
     keep_stronger(edit closest, best)
   }
 
@@ -56,11 +60,11 @@ fn method_for(job: Job, ply_count: Int) -> Method {
   }
 }
 
-fn best_stack(job: Job, ply_count: Int, method: Method) -> Candidate? {
+fn best_stack(job: Job, ply_count: Int, method: Method, thinner: [Candidate]) -> Candidate? {
   match method {
     :every_order => best_of_every_order(job, ply_count)
     :every_mix => best_of_every_mix(job, ply_count)
-    :annealing => annealing.best_found(job, ply_count)
+    :annealing => annealing.best_found(job, ply_count, thinner)
   }
 }
 

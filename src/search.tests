@@ -96,7 +96,7 @@ test "annealing finds as strong a stack as trying every order does" {
   )
   job = job_of([0, 45, -45, 90], each(1, 3), [case.load(20.0, 5.0)])
   best = best_of_every_order(job, 15) else panic("the rules allow a stack")
-  found = annealing.best_found(job, 15) else panic("annealing found no stack")
+  found = annealing.best_found(job, 15, []) else panic("annealing found no stack")
   expect model.agree(found.load_factor, best.load_factor)
 }
 
