@@ -26,7 +26,10 @@ pub fn approve(job: Job, proposed: Stack) -> Design? {
   claim if result is some(design) { obeys(design.stack.plies, job.rules) }
   claim if result is some(design) { survives(job, design.stack) }
   claim if result is some(design) {
-    every verdict in design.verdicts { verdict.limit.load_factor >= 1.0 }
+    design.verdicts.size == design.stack.plies.size and every index, verdict in design.verdicts {
+      verdict.limit.load_factor >= 1.0
+        and is_worst(verdict, job, Laminate(job.material, design.stack), design.stack, index)
+    }
   }
 
   stack = try Stack.mirror(proposed.half(), proposed.middle(), job.rules)
