@@ -43,6 +43,19 @@ expect_text out 'fiber tension'
 expect_exit 1 "$PROGRAM" job.json --max-plies 3
 expect_text err 'fails at 93% of its load'
 
+# The longest search by default: every whole degree, with bending, and a load that nothing carries.
+write_job "$(seq -s, -89 90)" '{"name": "a", "nx": 1e5, "mx": 1e5}, {"name": "b", "nxy": -1e5}'
+expect_exit 1 "$PROGRAM" job.json
+expect_text err 'no passing stack of up to 200 plies'
+
+# A thick panel is found, with a row for each ply, and the same one is found every time.
+write_job '0, 45, -45, 90' '{"name": "a", "nx": 3000, "nxy": 900, "my": 4000}'
+expect_exit 0 "$PROGRAM" job.json
+plies=$(sed -n 's/ plies, .*kg.*//p' out)
+[ "$plies" -gt 50 ]
+[ "$(grep -c '^ *[0-9]* *-\{0,1\}[0-9]* *+[0-9.]*% ' out)" = "$plies" ]
+"$PROGRAM" - < job.json | diff out -
+
 expect_exit 2 "$PROGRAM" missing
 expect_text err 'no such file or folder'
 
