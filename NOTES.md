@@ -14,3 +14,14 @@
 5. Every ply survives every load case, including cooling stress.
 6. A printed margin is never more than the ply really has.
 7. I'm told that nothing lighter passes only if that's so.
+
+## Other rules that a user would notice
+- A stack may have an odd number of plies, and then its middle one is at 0° or 90°. With a `max_run` of 1, every stack is odd.
+- A margin of exactly 0 passes. Margins are rounded down, and one over 9999% prints as `>9999%`.
+- A ply that cooling alone would break fails, even if the load would relieve that stress.
+- A matrix failure is called shear if shear uses more of its strength than the stress across the fibers does.
+- If several plies tie to fail first, the table marks them all, and the summary names one.
+- If nothing passes, standard output stays empty, and standard error says how close the search came.
+- -90° is the same as 90°, a repeated angle counts once, and an angle has at most four decimal places.
+- An unknown member in the job is refused, so that a misspelled load isn't taken as zero.
+- So that the arithmetic stays accurate, a job is refused if a number is beyond ±1e12, a property that must be positive is under 1e-12, or the ply's stiffnesses are about a billion times apart.
