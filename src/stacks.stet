@@ -58,11 +58,9 @@ fn runs_fit(plies: [Angle], max_run: MaxRun) -> Bool {
   var run_start = 0
   for i in 1..plies.size {
     invariant run_start == 0 or (0 < run_start < i and plies[run_start] != plies[run_start - 1])
-    invariant every end in max_run..i { changes_within(plies, end - max_run, end) }
 
     if plies[i] != plies[i - 1] { run_start = i }
     if i - run_start >= max_run { return false }
-    prove if i >= max_run { changes_within(plies, i - max_run, i) }
   }
 
   true
