@@ -23,6 +23,9 @@ pub fn each_mix(from: [Angle], size: Int, visit: fn([Share])) {
 fn complete_mix(edit mix: List<Share>, from: [Angle], plies_left: Int, visit: fn([Share])) {
   if plies_left == 0 { return visit(mix) }
 
+  // Pairs can't fill an odd number of plies, and trying all the ways to would take years.
+  if plies_left % 2 == 1 and from.all(is_slanted) { return }
+
   shares_before = mix.size
   for index, family in from {
     members = unit(family)

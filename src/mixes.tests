@@ -16,6 +16,10 @@ test "each balanced mix is visited once" {
   expect mixes_of([30], 0) == [""]
 }
 
+test "many slanted pairs are quickly found not to fill an odd number of plies" {
+  expect mixes_of(List.filled_by(89, i => angles.Degrees.units((i + 1) * 10_000)), 99).is_empty()
+}
+
 test "mixes are counted without visiting them" {
   size = each(0..12)
   expect mix_count([0, 30, 60, 90], size) == F64(mixes_of([0, 30, 60, 90], size).size)

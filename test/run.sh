@@ -48,6 +48,11 @@ write_job "$(seq -s, -89 90)" '{"name": "a", "nx": 1e5, "mx": 1e5}, {"name": "b"
 expect_exit 1 "$PROGRAM" job.json
 expect_text err 'no passing stack of up to 200 plies'
 
+# With only slanted angles, most thicknesses have no balanced stack. They mustn't hold the search up.
+write_job "$(seq -s, -85 5 -5), $(seq -s, 5 5 85)" '{"name": "a", "nx": 3000, "ny": 3000}'
+expect_exit 0 "$PROGRAM" job.json
+expect_text out '120 plies'
+
 # A thick panel is found, with a row for each ply, and the same one is found every time.
 write_job '0, 45, -45, 90' '{"name": "a", "nx": 3000, "nxy": 900, "my": 4000}'
 expect_exit 0 "$PROGRAM" job.json
