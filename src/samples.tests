@@ -23,6 +23,20 @@ pub const graphite = Material {
   s_mpa: 68.0,
 }
 
+// The ply in examples/panel.json. Its fibers shrink as they warm.
+pub const carbon = Material {
+  ..graphite,
+  e1_gpa: 135.0,
+  e2_gpa: 10.0,
+  g12_gpa: 5.0,
+  nu12: 0.3,
+  alpha1_ppm_per_c: -0.3,
+  alpha2_ppm_per_c: 28.0,
+  yt_mpa: 60.0,
+  yc_mpa: 250.0,
+  s_mpa: 70.0,
+}
+
 pub fn stack_of(half: [Angle], middle: Angle? = none) -> Stack {
   rules = Rules { angles: half + [middle else 0], max_run: 1000 }
   Stack.mirror(half, middle, rules) else panic("a test's stack is balanced")

@@ -17,6 +17,16 @@ test "a pull takes just enough plies along it" {
   expect chosen(job_of([90, 45, -45, 0], 9, [pull(900.0)]), 9) == "[0/0/(0)]s"
 }
 
+// Each ply carries 150 N/mm in compression. Rounding once cost -450 N/mm a fourth ply.
+test "a load that's exactly what a stack can carry takes no extra ply, and a trace more does" {
+  (ply_count, per_ply) = (each(1..=24), each(187.5, -150.0))
+  (excess, needed) = each((0.0, ply_count), (1e-11, ply_count + 1))
+  load = pull(F64(ply_count) * per_ply * (1.0 + excess), -100.0)
+  outcome = choose(Job { ..job_of([0], 99, [load]), material: samples.carbon }, 99)
+  expect outcome.finding is :passing(design) and design.stack.plies.size == needed
+  expect outcome.ruled_out == needed - 1
+}
+
 test "if nothing passes, the closest stack is reported" {
   expect chosen(job_of([0], 9, [pull(900.0)]), 4) == "closest [0/0]s"
   expect chosen(job_of([0], 3, [pull(900.0)]), 9) == "closest [0/(0)]s"

@@ -18,6 +18,9 @@ pub table Mode       | label: Str {
 // That's 0 if cooling alone breaks it, and infinite if there's no load.
 pub data Limit { load_factor: F64, mode: Mode }
 
+// A load that's exactly what a ply can carry passes, though its factor may come out just under 1.
+const rounding_error = 1e-13
+
 // Returns the share of the ply's strength that this stress uses. The ply fails at 1.
 pub fn share_used(material: Material, stress: Vector) -> F64 {
   max(fiber_share(material, stress), matrix_share(material, stress))
@@ -29,8 +32,9 @@ pub fn limit(material: Material, cooling: Vector, loading: Vector) -> Limit {
     return Limit { load_factor: 0.0, mode: mode_at(material, cooling) }
   }
 
-  load_factor =
+  computed =
     min(fiber_factor(material, cooling, loading), matrix_factor(material, cooling, loading))
+  load_factor = if 1.0 - rounding_error <= computed < 1.0 { 1.0 } else { computed }
   Limit { load_factor, mode: mode_at(material, cooling.plus(loading.scaled(load_factor))) }
 }
 
