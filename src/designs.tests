@@ -1,7 +1,7 @@
 import ./angles { Angle }
 import ./matrices { Vector }
 import ./model
-import ./samples { Drawn, job_of, pull, stack_of }
+import ./samples { Drawn, DrawnPly, job_of, pull, stack_of }
 
 test "two plies carry just what their fibers can" {
   expect approve(job_of([0], 2, [pull(374.9)]), stack_of([0])) is not none
@@ -34,19 +34,25 @@ fn drawn_stack(directions: Directions, has_middle: Bool) -> Stack {
   stack_of(outer + inner, if has_middle { 90 } else { none })
 }
 
-test "every ply's load factor matches the model's" (
+test "every ply's load factor, worst case and manner of failure match the model's" (
+  ply: DrawnPly,
   directions: Directions,
   has_middle: Bool,
-  cases: [Drawn; 2],
+  cases: [Drawn; 3],
 ) {
   stack = drawn_stack(directions, has_middle)
-  job = job_of(stack.plies, 100, cases.map(case => case.load(10.0, 2.0)))
-  modeled = model.job_factors(job, stack.plies)
+  job = job_of(stack.plies, 100, cases.map(case => case.load(10.0, 2.0)), ply.material())
+  faces = model.faces(job, stack.plies)
   for index, verdict in judge(job, stack) {
-    expect model.agree(verdict.limit.load_factor, modeled[index])
+    own = faces.filter(face => face.ply == index)
+    expect model.agree(verdict.limit.load_factor, model.least_factor(own))
+    if verdict.limit.load_factor.is_finite() {
+      expect model.fails_first(job.material, own, verdict.case, verdict.limit.mode.label)
+    }
   }
 
-  expect model.agree(least_load_factor(job, stack), modeled.min() else panic("it has plies"))
+  expect model.agree(least_load_factor(job, stack), model.least_factor(faces))
+  expect (cooling_share(job, stack) - model.cooling_share(job.material, faces)).abs() < 1e-9
 }
 
 test "the ends of the ranges give a load factor, and not a NaN" {

@@ -39,3 +39,9 @@ test "cooling stretches a cross-ply's resin, and squeezes its fibers as much" {
   // By hand, it's (alpha2 - alpha1) * 100 / (1 / E2 + (1 + 2 nu12) / E1).
   expect is_close(stress.cooling, -21.27, 21.27, 0.0)
 }
+
+test "glass fibers shrink as they cool, which spares the resin some of that stress" {
+  laminate = Laminate(samples.glass, stack_of([0, 90]))
+  stress = laminate.stress(laminate.group(90), Load { ..unloaded, degrees_above_cure: -100.0 })
+  expect is_close(stress.cooling, -8.422, 8.422, 0.0)  // By the same formula.
+}

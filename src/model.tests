@@ -35,9 +35,25 @@ pub fn agree(found: F64, modeled: F64) -> Bool {
   found == modeled or (modeled.is_finite() and (found - modeled).abs() <= 1e-8 * modeled)
 }
 
-// Returns each ply's load factor, from the top down. It solves the whole 6 by 6 system, and doesn't
-// assume that the stack is symmetric. `load` is the three forces and then the three moments.
-pub fn ply_factors(ply: Material, degrees: [F64], load: [F64], warming: F64) -> List<F64> {
+// The stresses at the top or the bottom of a ply in one load case, and the factor that breaks it.
+pub data Face { ply: Int, case: Int, cooling: [F64; 3], loading: [F64; 3], factor: F64 }
+
+// Returns both faces of every ply, in every load case.
+pub fn faces(job: Job, plies: [Angle]) -> List<Face> {
+  degrees = plies.map(angle => F64(angle.units) / 1e4)
+  var found = List<Face>()
+  for index, case in job.cases {
+    (n, m) = (case.load.forces, case.load.moments)
+    load = [n.x, n.y, n.xy, m.x, m.y, m.xy]
+    found.append(case_faces(job.material, degrees, index, load, case.load.degrees_above_cure))
+  }
+
+  found
+}
+
+// This solves the whole 6 by 6 system, and doesn't assume that the stack is symmetric. `load` is
+// the three forces and then the three moments.
+fn case_faces(ply: Material, degrees: [F64], case: Int, load: [F64], warming: F64) -> List<Face> {
   heights =
     List.filled_by(degrees.size + 1, i => (F64(degrees.size) / 2.0 - F64(i)) * ply.thickness_mm)
   var abd = List.filled(6, List.filled(6, 0.0)), thermal = List.filled(6, 0.0)
@@ -55,15 +71,11 @@ pub fn ply_factors(ply: Material, degrees: [F64], load: [F64], warming: F64) -> 
 
   cooled = gauss_jordan(abd, thermal)
   loaded = gauss_jordan(abd, load)
-  List.filled_by(degrees.size, k => {
-    faces = [heights[k], heights[k + 1]].map(
-      z => breaking_factor(
-        ply,
-        stress_at(ply, degrees[k], cooled, z, warming),
-        stress_at(ply, degrees[k], loaded, z, 0.0),
-      )
-    )
-    min(faces[0], faces[1])
+  List.filled_by(2 * degrees.size, i => {
+    (k, z) = (i / 2, heights[i / 2 + i % 2])
+    cooling = stress_at(ply, degrees[k], cooled, z, warming)
+    loading = stress_at(ply, degrees[k], loaded, z, 0.0)
+    Face { ply: k, case, cooling, loading, factor: breaking_factor(ply, cooling, loading) }
   })
 }
 
@@ -119,17 +131,35 @@ fn gauss_jordan(matrix: [List<F64>], target: [F64]) -> List<F64> {
   List.filled_by(6, i => rows[i][6] / rows[i][i])
 }
 
-// Returns each ply's load factor in the case that's worst for it.
-pub fn job_factors(job: Job, plies: [Angle]) -> List<F64> {
-  degrees = plies.map(angle => F64(angle.units) / 1e4)
-  var least = List.filled(plies.size, F64.infinity())
-  for case in job.cases {
-    (n, m) = (case.load.forces, case.load.moments)
-    load = [n.x, n.y, n.xy, m.x, m.y, m.xy]
-    for i, factor in ply_factors(job.material, degrees, load, case.load.degrees_above_cure) {
-      least[i] = min(least[i], factor)
-    }
-  }
+pub fn least_factor(among: [Face]) -> F64 {
+  among.map(face => face.factor).min() else panic("a ply has faces")
+}
 
-  least
+// Returns whether the first of these faces to fail does so in this load case, and in the manner
+// that the report calls by these words. Where there's a tie, any of the answers will do.
+pub fn fails_first(ply: Material, among: [Face], case: Int, manner: Str) -> Bool {
+  least = least_factor(among)
+  among.any(face => face.case == case and agree(face.factor, least) and fails_by(ply, face, manner))
+}
+
+fn fails_by(ply: Material, face: Face, manner: Str) -> Bool {
+  stress = combine(face.cooling, face.loading, face.factor)
+  along = max(stress[0] / ply.xt_mpa, -stress[0] / ply.xc_mpa)
+  across = max(stress[1] / ply.yt_mpa, -stress[1] / ply.yc_mpa)
+  shear = stress[2].abs() / ply.s_mpa
+  (resin, tie) = (across.hypot(shear), 1e-8)
+  match manner {
+    "fiber tension" => along + tie > resin and stress[0] > 0.0
+    "fiber compression" => along + tie > resin and stress[0] < 0.0
+    "matrix tension" => resin + tie > along and across + tie > shear and stress[1] > 0.0
+    "matrix compression" => resin + tie > along and across + tie > shear and stress[1] < 0.0
+    "matrix shear" => resin + tie > along and shear + tie > across
+    else => false
+  }
+}
+
+// Returns the most of any face's strength that cooling uses.
+pub fn cooling_share(ply: Material, among: [Face]) -> F64 {
+  shares = among.map(face => 1.0 / breaking_factor(ply, [0.0; 3], face.cooling))
+  shares.max() else panic("a ply has faces")
 }

@@ -37,6 +37,69 @@ pub const carbon = Material {
   s_mpa: 70.0,
 }
 
+// The textbooks' E-glass and epoxy. Its fibers expand as they warm.
+pub const glass = Material {
+  thickness_mm: 0.2,
+  density_kg_m3: 1800.0,
+  e1_gpa: 38.6,
+  e2_gpa: 8.27,
+  g12_gpa: 4.14,
+  nu12: 0.26,
+  alpha1_ppm_per_c: 8.6,
+  alpha2_ppm_per_c: 22.1,
+  xt_mpa: 1062.0,
+  xc_mpa: 610.0,
+  yt_mpa: 31.0,
+  yc_mpa: 118.0,
+  s_mpa: 72.0,
+}
+
+// No real ply is like this, but a job may give it. It reverses each comparison that real ones
+// share.
+const contrary = Material {
+  ..glass,
+  e2_gpa: 60.0,
+  nu12: -0.2,
+  alpha1_ppm_per_c: 45.0,
+  xt_mpa: 110.0,
+  xc_mpa: 140.0,
+  yt_mpa: 700.0,
+  yc_mpa: 400.0,
+  s_mpa: 250.0,
+}
+
+type PlyKind = graphite | carbon | glass | contrary
+type Nudge = Int where -3 <= it <= 3
+
+// A generated ply. Each property is up to a third away from that of one of the plies above.
+pub data DrawnPly { kind: PlyKind, nudges: [Nudge; 13] }
+
+pub fn DrawnPly.material(self) -> Material {
+  base = match @kind {
+    :graphite => graphite
+    :carbon => carbon
+    :glass => glass
+    :contrary => contrary
+  }
+
+  scales = @nudges.map(nudge => 1.1.powi(nudge))
+  Material {
+    thickness_mm: base.thickness_mm * scales[0],
+    density_kg_m3: base.density_kg_m3 * scales[1],
+    e1_gpa: base.e1_gpa * scales[2],
+    e2_gpa: base.e2_gpa * scales[3],
+    g12_gpa: base.g12_gpa * scales[4],
+    nu12: base.nu12 * scales[5],
+    alpha1_ppm_per_c: base.alpha1_ppm_per_c * scales[6],
+    alpha2_ppm_per_c: base.alpha2_ppm_per_c * scales[7],
+    xt_mpa: base.xt_mpa * scales[8],
+    xc_mpa: base.xc_mpa * scales[9],
+    yt_mpa: base.yt_mpa * scales[10],
+    yc_mpa: base.yc_mpa * scales[11],
+    s_mpa: base.s_mpa * scales[12],
+  }
+}
+
 pub fn stack_of(half: [Angle], middle: Angle? = none) -> Stack {
   rules = Rules { angles: half + [middle else 0], max_run: 1000 }
   Stack.mirror(half, middle, rules) else panic("a test's stack is balanced")
@@ -64,7 +127,12 @@ pub fn pull(newtons_per_mm: F64, degrees_above_cure: F64 = 0.0) -> Load {
   Load { forces: Vector { x: newtons_per_mm }, moments: Vector {}, degrees_above_cure }
 }
 
-pub fn job_of(angles: List<Angle>, max_run: Int, loads: [Load]) -> Job {
+pub fn job_of(
+  angles: List<Angle>,
+  max_run: Int,
+  loads: [Load],
+  material: Material = graphite,
+) -> Job {
   cases = loads.map(load => LoadCase { name: "test", load })
-  Job { material: graphite, rules: Rules { angles, max_run }, cases }
+  Job { material, rules: Rules { angles, max_run }, cases }
 }

@@ -22,7 +22,7 @@ test "a load that's exactly what a stack can carry takes no extra ply, and a tra
   (ply_count, per_ply) = (each(1..=24), each(187.5, -150.0))
   (excess, needed) = each((0.0, ply_count), (1e-11, ply_count + 1))
   load = pull(F64(ply_count) * per_ply * (1.0 + excess), -100.0)
-  outcome = choose(Job { ..job_of([0], 99, [load]), material: samples.carbon }, 99)
+  outcome = choose(job_of([0], 99, [load], samples.carbon), 99)
   expect outcome.finding is :passing(design) and design.stack.plies.size == needed
   expect outcome.ruled_out == needed - 1
 }
@@ -45,7 +45,7 @@ fn modeled_best(job: Job, size: Int) -> F64? {
   palindromes(job.rules.angles, size)
     .filter(plies => plies.count(ply => ply == 45) == plies.count(ply => ply == -45))
     .filter(plies => plies.chunks_by(ply => ply).all(run => run.size <= job.rules.max_run))
-    .filter_map(plies => model.job_factors(job, plies).min())
+    .map(plies => model.least_factor(model.faces(job, plies)))
     .max()
 }
 
@@ -126,5 +126,5 @@ test "an annealed stack obeys the rules, and the model finds that every ply surv
   expect plies.chunks_by(ply => ply).all(run => run.size <= max_run)
   expect plies.filter(ply => ply != 90).sorted()
     == plies.filter(ply => ply != 90).map(ply => -ply).sorted()
-  expect model.job_factors(job, plies).all(factor => factor >= 1.0 - 1e-9)
+  expect model.faces(job, plies).all(face => face.factor >= 1.0 - 1e-9)
 }
