@@ -37,10 +37,16 @@ pub spec fn obeys(plies: [Angle], rules: Rules) -> Bool {
   has_short_runs(plies, rules.max_run) and every ply in plies { rules.angles.has(ply) }
 }
 
+pub spec fn mirrored(half: [Angle], middle: Angle?) -> [Angle] {
+  if middle is some(angle) { half + [angle] + half.reversed() } else { half + half.reversed() }
+}
+
 // Returns the stack whose plies above the middle are `half`, or none if it would break a rule.
 // A stack with an odd number of plies has a `middle` one, which isn't repeated.
 pub fn Stack.mirror(half: [Angle], middle: Angle?, rules: Rules) -> Stack? {
-  claim if result is some(stack) { obeys(stack.plies, rules) }
+  spec wanted = mirrored(half, middle)
+  claim (result is not none) == (wanted.size > 0 and is_balanced(wanted) and obeys(wanted, rules))
+  claim if result is some(stack) { stack.plies == wanted and obeys(stack.plies, rules) }
   claim if result is some(stack) { stack.plies.size == 2 * half.size + Int(middle is not none) }
 
   var plies = copy half
@@ -53,11 +59,12 @@ pub fn Stack.mirror(half: [Angle], middle: Angle?, rules: Rules) -> Stack? {
 }
 
 fn runs_fit(plies: [Angle], max_run: MaxRun) -> Bool {
-  claim if result { has_short_runs(plies, max_run) }
+  claim result == has_short_runs(plies, max_run)
 
   var run_start = 0
   for i in 1..plies.size {
     invariant run_start == 0 or (0 < run_start < i and plies[run_start] != plies[run_start - 1])
+    invariant every at in run_start + 1..i { plies[at] == plies[at - 1] }
 
     if plies[i] != plies[i - 1] { run_start = i }
     if i - run_start >= max_run { return false }
@@ -68,9 +75,7 @@ fn runs_fit(plies: [Angle], max_run: MaxRun) -> Bool {
 
 // Returns whether every angle is permitted and balanced. Each one is counted just once.
 fn angles_fit(plies: [Angle], permitted: [Angle]) -> Bool {
-  claim if result {
-    is_balanced(plies) and every ply in plies { permitted.has(ply) }
-  }
+  claim result == (is_balanced(plies) and every ply in plies { permitted.has(ply) })
 
   var checked = List<Angle>()
   for angle in plies {
@@ -90,6 +95,11 @@ pub fn Stack.half(self) -> [Angle] { @plies[..@plies.size / 2] }
 
 pub fn Stack.middle(self) -> Angle? {
   if @plies.size % 2 == 1 { @plies[@plies.size / 2] } else { none }
+}
+
+// So `mirror` can make every stack there is.
+pub proof fn is_its_half_mirrored(stack: Stack) {
+  claim mirrored(stack.half(), stack.middle()) == stack.plies
 }
 
 // Returns the usual shorthand, such as [45/-45/0]s. A middle ply is in parentheses.

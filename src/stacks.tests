@@ -24,7 +24,6 @@ test "a run is counted across the middle" {
   expect notation_of([90, 0], 0, 3) == "[90/0/(0)]s"
 }
 
-// The claims say that a bad stack is never made. This also checks that a good one is never refused.
 test "a stack is made exactly when it obeys the rules" {
   choices: List<Angle> = [0, 45, -45, 90]
   max_run = each(1..=4)
