@@ -109,10 +109,13 @@ fn weaker(a: Limit, b: Limit) -> Limit {
 pub fn least_load_factor(job: Job, stack: Stack) -> F64 {
   laminate = Laminate(job.material, stack)
   var least = F64.infinity()
-  for case in job.cases {
-    for group in laminate.groups {
+  for group in laminate.groups() {
+    first = stack.plies.find(group.angle) else panic("a group has plies")
+    top = face_height(first, stack.plies.size, job.material.thickness_mm)
+    bottom = face_height(stack.plies.size - first, stack.plies.size, job.material.thickness_mm)
+    for case in job.cases {
       stress = laminate.stress(group, case.load)
-      for height in [group.reach, -group.reach] {
+      for height in [top, bottom] {
         limit = strength.limit(job.material, stress.cooling, stress.loading(height))
         least = min(least, limit.load_factor)
       }
@@ -127,7 +130,7 @@ pub fn cooling_share(job: Job, stack: Stack) -> F64 {
   laminate = Laminate(job.material, stack)
   var most = 0.0
   for case in job.cases {
-    for group in laminate.groups {
+    for group in laminate.groups() {
       most = max(most, strength.share_used(job.material, laminate.stress(group, case.load).cooling))
     }
   }

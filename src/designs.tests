@@ -55,6 +55,19 @@ test "every ply's load factor, worst case and manner of failure match the model'
   expect (cooling_share(job, stack) - model.cooling_share(job.material, faces)).abs() < 1e-9
 }
 
+// The search tries one order of each mix. If another were a last digit stronger, it might pass.
+test "with no bending, the order of the plies doesn't change a load factor at all" (
+  ply: DrawnPly,
+  directions: Directions,
+  has_middle: Bool,
+  case: Drawn,
+) {
+  stack = drawn_stack(directions, has_middle)
+  inside_out = stack_of(stack.half().reversed(), stack.middle())
+  job = job_of(stack.plies, 100, [case.load(10.0, 0.0)], ply.material())
+  expect least_load_factor(job, stack) == least_load_factor(job, inside_out)
+}
+
 test "the ends of the ranges give a load factor, and not a NaN" {
   (modulus, strong) = (each(1e-12, 1e12), each(1e-12, 1e12))
   material = Material {

@@ -10,69 +10,86 @@ import ./stacks { Stack }
 // Forces are in N per mm of edge, and moments in N·mm per mm. A positive moment stretches the top.
 pub data Load { forces: Vector, moments: Vector, degrees_above_cure: F64 }
 
-// All the plies of a stack that have one angle.
-pub data Group {
-  angle: Angle,
-  reach: F64,  // The height of the outermost one's outer face.
-  thickness: F64,
-  inertia: F64,    // The integral of the height squared over those plies.
-  to_ply: Matrix,  // Takes a strain in the panel's axes to one in the plies' own.
+pub type Laminate {
+  membrane: Membrane,
+  bending: Matrix,  // D
 }
 
-pub type Laminate {
-  pub readonly groups: List<Group>,
+// All that's needed to stretch or cool a stack. It's made without knowing the order of the plies,
+// so not even its rounding depends on that.
+type Membrane {
+  groups: List<Group>,
   stretching: Matrix,  // A
-  bending: Matrix,     // D
   expansion: Vector,   // The whole panel's strain when it's warmed by one degree.
   ply_stiffness: Matrix,
   ply_expansion: Vector,
 }
 
+// What the plies at one angle have in common.
+pub data Group {
+  angle: Angle,
+  to_ply: Matrix,     // Takes a strain in the panel's axes to one in the plies' own.
+  stiffness: Matrix,  // In the panel's axes.
+}
+
 pub fn Laminate.new(material: Material, stack: Stack) -> Laminate {
+  membrane = Membrane(material, tally(stack))
+  bending = bending_stiffness(membrane.groups, stack, material.thickness_mm)
+  Laminate { membrane, bending }
+}
+
+// Returns each angle and its number of plies, from the least angle up.
+fn tally(stack: Stack) -> List<(Angle, Int)> {
+  distinct_angles(stack).map(angle => (angle, stack.plies.count(ply => ply == angle)))
+}
+
+fn distinct_angles(stack: Stack) -> List<Angle> {
+  var found = List<Angle>()
+  for angle in upper_plies(stack) { found.push_unique(angle) }
+  found.sort()
+  found
+}
+
+// Returns the plies that reach above the middle. The others mirror them.
+fn upper_plies(stack: Stack) -> [Angle] { stack.plies[..(stack.plies.size + 1) / 2] }
+
+fn Membrane.new(material: Material, counts: [(Angle, Int)]) -> Membrane {
   ply_stiffness = material.stiffness()
   ply_expansion = material.expansion()
-  groups = group_plies(stack, material.thickness_mm)
 
-  var stretching = Matrix {}, bending = Matrix {}, thermal_forces = Vector {}
-  for group in groups {
-    to_panel_stress = group.to_ply.transposed().times(ply_stiffness)
-    stiffness = to_panel_stress.times(group.to_ply)
-    stretching = stretching.plus(stiffness.scaled(group.thickness))
-    bending = bending.plus(stiffness.scaled(group.inertia))
-    thermal_stress = to_panel_stress.apply(ply_expansion)
-    thermal_forces = thermal_forces.plus(thermal_stress.scaled(group.thickness))
+  var groups = List<Group>(), stretching = Matrix {}, thermal_forces = Vector {}
+  for (angle, count) in counts {
+    thickness = F64(count) * material.thickness_mm
+    to_ply = rotation(angle)
+    to_panel_stress = to_ply.transposed().times(ply_stiffness)
+    stiffness = to_panel_stress.times(to_ply)
+    stretching = stretching.plus(stiffness.scaled(thickness))
+    thermal_forces = thermal_forces.plus(to_panel_stress.apply(ply_expansion).scaled(thickness))
+    groups.push(Group { angle, to_ply, stiffness })
   }
 
   expansion = stretching.solve(thermal_forces)
-  Laminate { groups, stretching, bending, expansion, ply_stiffness, ply_expansion }
+  Membrane { groups, stretching, expansion, ply_stiffness, ply_expansion }
+}
+
+fn bending_stiffness(groups: [Group], stack: Stack, ply_thickness: F64) -> Matrix {
+  // A group's inertia is the integral of the height squared over its plies, on both sides.
+  var inertias = List.filled(groups.size, 0.0)
+  for index, angle in upper_plies(stack) {
+    top = face_height(index, stack.plies.size, ply_thickness)
+    bottom = max(face_height(index + 1, stack.plies.size, ply_thickness), 0.0)
+    at = groups.find_where(group => group.angle == angle) else panic("each angle has a group")
+    inertias[at] += (top * top * top - bottom * bottom * bottom) * (2.0 / 3.0)
+  }
+
+  var bending = Matrix {}
+  for at, group in groups { bending = bending.plus(group.stiffness.scaled(inertias[at])) }
+  bending
 }
 
 // Returns the height of the top face of the ply at `index`, which is the bottom of the one before.
 pub fn face_height(index: Int, ply_count: Int, ply_thickness: F64) -> F64 {
   (F64(ply_count) / 2.0 - F64(index)) * ply_thickness
-}
-
-fn group_plies(stack: Stack, ply_thickness: F64) -> List<Group> {
-  var groups = List<Group>()
-  for index, angle in stack.plies {
-    top = face_height(index, stack.plies.size, ply_thickness)
-    bottom = face_height(index + 1, stack.plies.size, ply_thickness)
-    at = groups.find_where(group => group.angle == angle) else groups.size
-    if at == groups.size {
-      groups.push(Group {
-        angle,
-        reach: top,
-        thickness: 0.0,
-        inertia: 0.0,
-        to_ply: rotation(angle),
-      })
-    }
-
-    groups[at].thickness += ply_thickness
-    groups[at].inertia += (top * top * top - bottom * bottom * bottom) / 3.0
-  }
-
-  groups
 }
 
 // Shear strains are engineering strains, which is why the twos are in the last row.
@@ -85,25 +102,34 @@ fn rotation(angle: Angle) -> Matrix {
   }
 }
 
+pub fn Laminate.groups(self) -> [Group] { @membrane.groups }
+
 // Returns the group that holds the plies at `angle`, which has to be in the stack.
 pub fn Laminate.group(self, angle: Angle) -> Group {
-  @groups.first_where(group => group.angle == angle) else panic("each of its angles has a group")
+  @groups().first_where(group => group.angle == angle) else panic("each of its angles has a group")
 }
 
-// The stress in a group's plies, in MPa and in their own axes: x is along the fibers.
-pub data PlyStress { cooling: Vector, at_middle: Vector, per_height: Vector }
+// The stress in a group's plies, in MPa and in their own axes: x is along the fibers. With no
+// moments, it's the same at every height, and per_height is none.
+pub data PlyStress { cooling: Vector, at_middle: Vector, per_height: Vector? }
 
 // Returns the stress that the forces and moments add to the cooling stress at this height.
 pub fn PlyStress.loading(self, height: F64) -> Vector {
-  @at_middle.plus(@per_height.scaled(height))
+  if @per_height is some(slope) { @at_middle.plus(slope.scaled(height)) } else { @at_middle }
 }
 
-pub fn Laminate.stress(self, group: Group, load: Load) -> PlyStress {
+pub inline fn Laminate.stress(self, group: Group, load: Load) -> PlyStress {
+  ply_stiffness = @membrane.ply_stiffness
+
   // A ply is stressed by the difference between how the panel shrinks and how it would by itself.
-  mismatch = group.to_ply.apply(@expansion).plus(@ply_expansion.scaled(-1.0))
+  mismatch = group.to_ply.apply(@membrane.expansion).plus(@membrane.ply_expansion.scaled(-1.0))
   PlyStress {
-    cooling: @ply_stiffness.apply(mismatch).scaled(load.degrees_above_cure),
-    at_middle: @ply_stiffness.apply(group.to_ply.apply(@stretching.solve(load.forces))),
-    per_height: @ply_stiffness.apply(group.to_ply.apply(@bending.solve(load.moments))),
+    cooling: ply_stiffness.apply(mismatch).scaled(load.degrees_above_cure),
+    at_middle: ply_stiffness.apply(group.to_ply.apply(@membrane.stretching.solve(load.forces))),
+    per_height: if load.moments == Vector {} {
+      none
+    } else {
+      ply_stiffness.apply(group.to_ply.apply(@bending.solve(load.moments)))
+    },
   }
 }

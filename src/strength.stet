@@ -26,7 +26,7 @@ pub fn share_used(material: Material, stress: Vector) -> F64 {
   max(fiber_share(material, stress), matrix_share(material, stress))
 }
 
-pub fn limit(material: Material, cooling: Vector, loading: Vector) -> Limit {
+pub inline fn limit(material: Material, cooling: Vector, loading: Vector) -> Limit {
   // A load that relieves the cooling stress comes too late for a ply that has already cracked.
   if share_used(material, cooling) >= 1.0 {
     return Limit { load_factor: 0.0, mode: mode_at(material, cooling) }
