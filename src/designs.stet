@@ -11,28 +11,56 @@ pub data Verdict { limit: Limit, case: Size }
 // There's one verdict for each ply.
 pub type Design { pub readonly stack: Stack, pub readonly verdicts: List<Verdict> }
 
-pub spec fn survives(job: Job, stack: Stack) -> Bool {
-  every index in 0..stack.plies.size {
-    every case in job.cases {
-      ply_limit(job.material, Laminate(job.material, stack), stack, index, case.load).load_factor
-        >= 1.0
-    }
+// When and how the ply at `index` fails at one of the stack's faces, which are numbered from the
+// top. The claims below rest on this, so it mustn't call the code in this module that they judge.
+spec fn face_limit(material: Material, stack: Stack, index: Int, face: Int, load: Load) -> Limit {
+  laminate = Laminate(material, stack)
+  stress = laminate.stress(laminate.group(stack.plies[index]), load)
+  height = (F64(stack.plies.size) / 2.0 - F64(face)) * material.thickness_mm
+  strength.limit(material, stress.cooling, stress.loading(height))
+}
+
+// In every load case, both faces of the ply carry this many times the load, and the cooling stress.
+spec fn carries(job: Job, stack: Stack, index: Int, factor: F64) -> Bool {
+  every case in job.cases {
+    factor <= face_limit(job.material, stack, index, index, case.load).load_factor
+      and factor <= face_limit(job.material, stack, index, index + 1, case.load).load_factor
   }
+}
+
+pub spec fn survives(job: Job, stack: Stack) -> Bool {
+  every index in 0..stack.plies.size { carries(job, stack, index, 1.0) }
+}
+
+// Every Stack is symmetric and balanced too.
+pub spec fn passes(job: Job, stack: Stack) -> Bool {
+  obeys(stack.plies, job.rules) and survives(job, stack)
+}
+
+// The ply carries what its verdict says, and in the case that the verdict names, one of its faces
+// fails at just that load factor and in that manner.
+spec fn is_worst(verdict: Verdict, job: Job, stack: Stack, index: Int) -> Bool {
+  case = job.cases.get(verdict.case) else return false
+  top = face_limit(job.material, stack, index, index, case.load)
+  bottom = face_limit(job.material, stack, index, index + 1, case.load)
+  carries(job, stack, index, verdict.limit.load_factor)
+    and (verdict.limit == top or verdict.limit == bottom)
 }
 
 // Returns the design, or none if the stack breaks one of the job's rules or any ply fails. It takes
 // nothing on trust from the search that proposed the stack.
 pub fn approve(job: Job, proposed: Stack) -> Design? {
-  claim if result is some(design) { obeys(design.stack.plies, job.rules) }
-  claim if result is some(design) { survives(job, design.stack) }
+  claim (result is not none) == passes(job, proposed)
+  claim if result is some(design) { design.stack == proposed }
   claim if result is some(design) {
     design.verdicts.size == design.stack.plies.size and every index, verdict in design.verdicts {
-      verdict.limit.load_factor >= 1.0
-        and is_worst(verdict, job, Laminate(job.material, design.stack), design.stack, index)
+      verdict.limit.load_factor >= 1.0 and is_worst(verdict, job, design.stack, index)
     }
   }
 
+  proof stacks.is_its_half_mirrored(proposed)
   stack = try Stack.mirror(proposed.half(), proposed.middle(), job.rules)
+  prove identical(stack, proposed)
   verdicts = judge(job, stack)
   if not verdicts.all(verdict => verdict.limit.load_factor >= 1.0) { return none }
   Design { stack, verdicts }
@@ -41,9 +69,7 @@ pub fn approve(job: Job, proposed: Stack) -> Design? {
 // Returns each ply's verdict, from the top down.
 pub fn judge(job: Job, stack: Stack) -> List<Verdict> {
   claim result.size == stack.plies.size
-  claim every index, verdict in result {
-    is_worst(verdict, job, Laminate(job.material, stack), stack, index)
-  }
+  claim every index, verdict in result { is_worst(verdict, job, stack, index) }
 
   laminate = Laminate(job.material, stack)
   var verdicts = List<Verdict>()
@@ -51,16 +77,9 @@ pub fn judge(job: Job, stack: Stack) -> List<Verdict> {
   verdicts
 }
 
-// No load case leaves the ply a smaller margin than its verdict says.
-spec fn is_worst(verdict: Verdict, job: Job, laminate: Laminate, stack: Stack, index: Int) -> Bool {
-  every case in job.cases {
-    verdict.limit.load_factor
-      <= ply_limit(job.material, laminate, stack, index, case.load).load_factor
-  }
-}
-
 fn judge_ply(job: Job, laminate: Laminate, stack: Stack, index: Int) -> Verdict {
-  claim is_worst(result, job, laminate, stack, index)
+  proved require identical(laminate, Laminate(job.material, stack))
+  claim is_worst(result, job, stack, index)
 
   var worst = Verdict {
     limit: ply_limit(job.material, laminate, stack, index, job.cases[0].load),
@@ -83,6 +102,11 @@ fn ply_limit(
   index: Int,
   load: Load,
 ) -> Limit {
+  proved require identical(laminate, Laminate(material, stack))
+  spec upper = face_limit(material, stack, index, index, load)
+  spec lower = face_limit(material, stack, index, index + 1, load)
+  claim result == upper or result == lower
+  claim result.load_factor <= upper.load_factor and result.load_factor <= lower.load_factor
   claim not result.load_factor.is_nan()
 
   stress = laminate.stress(laminate.group(stack.plies[index]), load)

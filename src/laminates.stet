@@ -32,7 +32,19 @@ pub data Group {
   stiffness: Matrix,  // In the panel's axes.
 }
 
+// The list has each of the stack's angles once, from the least up.
+pub spec fn lists_angles(listed: [Angle], stack: Stack) -> Bool {
+  (every angle in listed { stack.plies.has(angle) })
+    and (every angle in stack.plies { listed.has(angle) })
+    and every j in 0..listed.size {
+      every i in 0..j { listed[i] < listed[j] }
+    }
+}
+
 pub fn Laminate.new(material: Material, stack: Stack) -> Laminate {
+  claim never panics
+  claim lists_angles(result.groups().map(group => group.angle), stack)
+
   membrane = Membrane(material, tally(stack))
   bending = bending_stiffness(membrane.groups, stack, material.thickness_mm)
   Laminate { membrane, bending }
@@ -44,8 +56,17 @@ fn tally(stack: Stack) -> List<(Angle, Int)> {
 }
 
 fn distinct_angles(stack: Stack) -> List<Angle> {
+  claim lists_angles(result, stack)
+
   var found = List<Angle>()
-  for angle in upper_plies(stack) { found.push_unique(angle) }
+  for angle in upper_plies(stack) {
+    invariant every j in 0..found.size {
+      every i in 0..j { found[i] != found[j] }
+    }
+
+    found.push_unique(angle)
+  }
+
   found.sort()
   found
 }
@@ -54,6 +75,8 @@ fn distinct_angles(stack: Stack) -> List<Angle> {
 fn upper_plies(stack: Stack) -> [Angle] { stack.plies[..(stack.plies.size + 1) / 2] }
 
 fn Membrane.new(material: Material, counts: [(Angle, Int)]) -> Membrane {
+  claim result.groups.map(group => group.angle) == counts.map(((angle, _)) => angle)
+
   ply_stiffness = material.stiffness()
   ply_expansion = material.expansion()
 

@@ -26,7 +26,17 @@ pub fn share_used(material: Material, stress: Vector) -> F64 {
   max(fiber_share(material, stress), matrix_share(material, stress))
 }
 
+spec fn breaks(material: Material, stress: Vector) -> Bool {
+  along = stress.x.abs() / if stress.x >= 0.0 { material.xt_mpa } else { material.xc_mpa }
+  across = stress.y / if stress.y >= 0.0 { material.yt_mpa } else { material.yc_mpa }
+  shear = stress.xy / material.s_mpa
+  max(along, (across * across + shear * shear).sqrt()) >= 1.0
+}
+
 pub inline fn limit(material: Material, cooling: Vector, loading: Vector) -> Limit {
+  // A ply that cooling alone breaks is never said to carry a load.
+  claim if breaks(material, cooling) { result.load_factor == 0.0 }
+
   // A load that relieves the cooling stress comes too late for a ply that has already cracked.
   if share_used(material, cooling) >= 1.0 {
     return Limit { load_factor: 0.0, mode: mode_at(material, cooling) }
