@@ -131,18 +131,32 @@ fn weaker(a: Limit, b: Limit) -> Limit {
 // Returns the least load factor of any ply, much sooner than `judge` does, for ranking stacks.
 // Of all the plies at one angle, the first to fail is the top one or the bottom one.
 pub fn least_load_factor(job: Job, stack: Stack) -> F64 {
+  claim if survives(job, stack) { result >= 1.0 }
+
   laminate = Laminate(job.material, stack)
   var least = F64.infinity()
   for group in laminate.groups() {
+    invariant if survives(job, stack) { least >= 1.0 }
+
     first = stack.plies.find(group.angle) else panic("a group has plies")
+    last = stack.plies.size - 1 - first
+    prove stack.plies[last] == group.angle
+    prove identical(laminate.group(group.angle), group)
+    prove if survives(job, stack) {
+      carries(job, stack, first, 1.0) and carries(job, stack, last, 1.0)
+    }
+
     top = face_height(first, stack.plies.size, job.material.thickness_mm)
-    bottom = face_height(stack.plies.size - first, stack.plies.size, job.material.thickness_mm)
+    bottom = face_height(last + 1, stack.plies.size, job.material.thickness_mm)
     for case in job.cases {
+      invariant if survives(job, stack) { least >= 1.0 }
+
       stress = laminate.stress(group, case.load)
-      for height in [top, bottom] {
-        limit = strength.limit(job.material, stress.cooling, stress.loading(height))
-        least = min(least, limit.load_factor)
-      }
+      upper = strength.limit(job.material, stress.cooling, stress.loading(top))
+      lower = strength.limit(job.material, stress.cooling, stress.loading(bottom))
+      prove identical(upper, face_limit(job.material, stack, first, first, case.load))
+      prove identical(lower, face_limit(job.material, stack, last, last + 1, case.load))
+      least = min(least, min(upper.load_factor, lower.load_factor))
     }
   }
 

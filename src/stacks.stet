@@ -1,5 +1,5 @@
 // Stacks of plies, and the rules on their order. Only this module can make a Stack.
-import ./angles { Angle, opposite }
+import ./angles { Angle, is_slanted, opposite }
 
 pub type MaxRun = Int where it >= 1, "must be at least 1"
 
@@ -100,6 +100,27 @@ pub fn Stack.middle(self) -> Angle? {
 // So `mirror` can make every stack there is.
 pub proof fn is_its_half_mirrored(stack: Stack) {
   claim mirrored(stack.half(), stack.middle()) == stack.plies
+}
+
+pub proof fn mirroring_doubles(half: [Angle], middle: Angle?, angle: Angle) {
+  claim mirrored(half, middle).count(ply => ply == angle)
+    == 2 * half.count(ply => ply == angle) + Int(middle == angle)
+}
+
+pub proof fn has_as_many_opposite(stack: Stack, angle: Angle) {
+  claim stack.plies.count(ply => ply == angle) == stack.plies.count(ply => ply == opposite(angle))
+}
+
+// The middle ply's angle has an odd number of plies, and every other angle has an even number.
+pub proof fn middle_is_not_slanted(stack: Stack) {
+  claim if stack.middle() is some(angle) { not is_slanted(angle) }
+
+  if stack.middle() is some(angle) {
+    is_its_half_mirrored(stack)
+    has_as_many_opposite(stack, angle)
+    mirroring_doubles(stack.half(), stack.middle(), angle)
+    mirroring_doubles(stack.half(), stack.middle(), opposite(angle))
+  }
 }
 
 // Returns the usual shorthand, such as [45/-45/0]s. A middle ply is in parentheses.
