@@ -1,11 +1,13 @@
 // Searches thicker and thicker stacks until one passes. Every ply weighs the same, so the first
 // thickness that passes is the lightest.
+import ./angles { Angle }
 import ./annealing
-import ./candidates { Candidate, keep_stronger, possible_middles }
-import ./designs { Design, approve, survives }
+import ./candidates { Candidate, is_strong_enough, keep_stronger, possible_middles }
+import ./designs { Design, approve, passes, survives }
 import ./jobs { Job }
 import ./mixes
-import ./stacks { obeys }
+import ./odometer { is_in_base, will_reach }
+import ./stacks { Stack, obeys }
 
 // A thickness with more stacks to try than these is annealed. Each takes a fraction of a second.
 const max_orders = 600_000.0
@@ -81,19 +83,55 @@ fn best_of_every_mix(job: Job, ply_count: Int) -> Candidate? {
 }
 
 fn best_of_every_order(job: Job, ply_count: Int) -> Candidate? {
-  permitted = job.rules.angles
-  var best: Candidate? = none
-  for middle in possible_middles(permitted, ply_count) {
-    var digits = List.filled(ply_count / 2, 0)
-    loop {
-      keep_stronger(edit best, Candidate.of(job, digits.map(digit => permitted[digit]), middle))
+  claim is_strong_enough(result) or none_passes(job, ply_count)
 
-      // The digits count up like an odometer's.
-      rising = digits.find_last_where(digit => digit < permitted.size - 1) else break
-      digits[rising] += 1
-      for edit digit in digits[rising + 1..] { digit = 0 }
-    }
+  var best: Candidate? = none
+  for middle in possible_middles(job.rules.angles, ply_count) {
+    keep_stronger(edit best, best_order(job, ply_count / 2, middle))
   }
 
   best
+}
+
+spec fn none_passes(job: Job, ply_count: Int) -> Bool {
+  every stack: Stack { stack.plies.size != ply_count or not passes(job, stack) }
+}
+
+spec fn passes_around(job: Job, stack: Stack, half_size: Int, middle: Angle?) -> Bool {
+  stack.half().size == half_size and stack.middle() == middle and passes(job, stack)
+}
+
+// Each digit says which of the permitted angles a ply has.
+fn best_order(job: Job, half_size: Int, middle: Angle?) -> Candidate? {
+  claim every stack: Stack {
+    if passes_around(job, stack, half_size, middle) { is_strong_enough(result) }
+  }
+
+  permitted = job.rules.angles
+  var best: Candidate? = none, digits = List.filled(half_size, 0)
+  loop {
+    invariant every stack: Stack {
+      if passes_around(job, stack, half_size, middle) and not is_strong_enough(best) {
+        will_reach(digits, digits_of(stack.half(), permitted))
+      }
+    }
+
+    half = digits.map(digit => permitted[digit])
+    keep_stronger(edit best, Candidate.of(job, half, middle))
+    prove every stack: Stack {
+      if passes_around(job, stack, half_size, middle) and not is_strong_enough(best) {
+        is_in_base(digits_of(stack.half(), permitted), permitted.size)
+          and digits != digits_of(stack.half(), permitted)
+      }
+    } by {
+      stacks.is_its_half_mirrored(stack)
+      prove half != stack.half()
+    }
+
+    if not odometer.advance(edit digits, permitted.size) { return best }
+  }
+}
+
+spec fn digits_of(half: [Angle], permitted: [Angle]) -> [Int] {
+  half.map(ply => permitted.find(ply) else 0)
 }
