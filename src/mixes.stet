@@ -1,9 +1,25 @@
 // A mix says how many plies of each angle are in half a stack, and not their order. With no
 // bending, every order of a mix is equally strong, and there are far fewer mixes than orders.
+part proofs/runs
+
 import ./angles { Angle, is_slanted, opposite }
-import ./stacks { MaxRun }
+import ./stacks { MaxRun, changes_within, has_short_runs, is_symmetric, mirrored }
 
 pub data Share { angle: Angle, count: Int }
+
+pub spec fn is_well_formed(mix: [Share]) -> Bool {
+  every j, share in mix {
+    share.count >= 0 and every i in 0..j { mix[i].angle != share.angle }
+  }
+}
+
+pub spec fn is_order_of(half: [Angle], mix: [Share]) -> Bool {
+  half.size == mix.sum(share => share.count)
+    and (every share in mix { half.count(ply => ply == share.angle) == share.count })
+    and every ply in half {
+      any share in mix { share.angle == ply }
+    }
+}
 
 // A family is 0, 90, or a slanted angle together with its opposite. It's named by the angle that
 // isn't negative.
@@ -43,27 +59,94 @@ fn complete_mix(edit mix: List<Share>, from: [Angle], plies_left: Int, visit: fn
 // It works outward from the middle, and always lays the angle that has the most plies left, since
 // that's the one that could run out of others to separate it.
 pub fn arrange(mix: [Share], middle: Angle?, max_run: MaxRun) -> List<Angle>? {
-  var left = mix.map(share => share.count), outward = List<Angle>()
+  claim if is_well_formed(mix) and result is some(half) {
+    is_order_of(half, mix) and has_short_runs(mirrored(half, middle), max_run)
+  }
 
-  // The run at the middle is mirrored, so each of its plies counts twice.
-  var last = middle, room = if middle is none { max_run / 2 } else { (max_run - 1) / 2 }
-  for _ in 0..left.sum() {
-    var choice: Size? = none, most = 0
-    for index, share in reverse mix {  // On a tie, the angle that's listed first ends up outside.
-      is_blocked = room == 0 and (last is none or last == share.angle)
-      if left[index] > most and not is_blocked { (choice, most) = (index, left[index]) }
+  claim every half: List<Angle> {
+    if is_well_formed(mix)
+        and is_order_of(half, mix)
+        and has_short_runs(mirrored(half, middle), max_run) {
+      result is not none
+    }
+  } by {
+    order_shows_room(half, mix, middle, max_run)
+  }
+
+  var left = mix.map(share => share.count), outward = List<Angle>()
+  var run = Run.at_middle(middle, max_run)
+  spec is_possible = can_finish(mix, left, run, max_run)
+  total = left.sum()
+  for laid in 0..total {
+    invariant left.size == mix.size and outward.size == laid and left.sum() == total - laid
+    invariant ends_in(mirrored(outward.reversed(), middle), run, max_run)
+    invariant every ply in outward {
+      any share in mix { share.angle == ply }
     }
 
-    chosen = try choice
+    invariant if is_well_formed(mix) {
+      every i, share in mix {
+        left[i] >= 0 and left[i] + outward.count(ply => ply == share.angle) == share.count
+      }
+    }
+
+    invariant if is_well_formed(mix) and is_possible { can_finish(mix, left, run, max_run) }
+
+    proof some_ply_has_room(mix, left, run, max_run)
+    chosen = try most_left(mix, left, run, max_run)
     angle = mix[chosen].angle
-    if last is not none and last != angle { room = max_run }
-    last = angle
-    room -= 1
+    proof laying_keeps_runs_short(outward, middle, angle, run, max_run)
+    proof laying_the_most_is_safe(mix, left, chosen, run, max_run)
+    run = run.after(angle, max_run)
     left[chosen] -= 1
     outward.push(angle)
   }
 
   outward.reversed()
+}
+
+// The run on the faces of a growing stack, and how many more plies it can take. Its angle is none
+// until there's a ply.
+data Run { angle: Angle?, room: Int }
+
+// The run at the middle is mirrored, so each of its plies counts twice.
+fn Run.at_middle(middle: Angle?, max_run: MaxRun) -> Run {
+  Run { angle: middle, room: if middle is none { max_run / 2 } else { (max_run - 1) / 2 } }
+}
+
+fn Run.room_for(self, angle: Angle, max_run: MaxRun) -> Int {
+  if @angle is none or @angle == angle { @room } else { max_run }
+}
+
+fn Run.after(self, angle: Angle, max_run: MaxRun) -> Run {
+  Run { angle, room: @room_for(angle, max_run) - 1 }
+}
+
+// Returns the share with the most plies left, of those that there's room for.
+fn most_left(mix: [Share], left: [Int], run: Run, max_run: MaxRun) -> Size? {
+  proved require left.size == mix.size
+  claim if result is some(at) {
+    at < mix.size and left[at] > 0 and run.room_for(mix[at].angle, max_run) > 0
+  }
+
+  claim every i, share in mix {
+    run.room_for(share.angle, max_run) <= 0
+      or left[i] <= if result is some(at) { left[at] } else { 0 }
+  }
+
+  var choice: Size? = none, most = 0
+  for index, share in reverse mix {  // On a tie, the angle that's listed first ends up outside.
+    invariant if choice is some(at) { at < mix.size and most == left[at] } else { most == 0 }
+    invariant every i in index..mix.size {
+      run.room_for(mix[i].angle, max_run) <= 0 or left[i] <= most
+    }
+
+    if left[index] > most and run.room_for(share.angle, max_run) > 0 {
+      (choice, most) = (index, left[index])
+    }
+  }
+
+  choice
 }
 
 // Returns how many mixes `each_mix` would visit. It's a float because it can be astronomical.

@@ -29,7 +29,7 @@ pub spec fn has_short_runs(plies: [Angle], max_run: Int) -> Bool {
   every end in max_run..plies.size { changes_within(plies, end - max_run, end) }
 }
 
-spec fn changes_within(plies: [Angle], first: Int, last: Int) -> Bool {
+pub spec fn changes_within(plies: [Angle], first: Int, last: Int) -> Bool {
   any i in 1..plies.size { first < i <= last and plies[i] != plies[i - 1] }
 }
 
