@@ -1,6 +1,6 @@
 // A mix says how many plies of each angle are in half a stack, and not their order. With no
 // bending, every order of a mix is equally strong, and there are far fewer mixes than orders.
-part proofs/runs
+part proofs/listing, proofs/runs
 
 import ./angles { Angle, is_slanted, opposite }
 import ./stacks { MaxRun, changes_within, has_short_runs, is_symmetric, mirrored }
@@ -23,34 +23,109 @@ pub spec fn is_order_of(half: [Angle], mix: [Share]) -> Bool {
 
 // A family is 0, 90, or a slanted angle together with its opposite. It's named by the angle that
 // isn't negative.
-pub fn families(permitted: [Angle]) -> List<Angle> { permitted.filter(angle => angle >= 0) }
+pub fn families(permitted: [Angle]) -> List<Angle> {
+  claim are_families(result) and every angle in permitted { angle < 0 or result.has(angle) }
+
+  var found = List<Angle>()
+  for angle in permitted {
+    if angle >= 0 { found.push_unique(angle) }
+  }
+
+  found
+}
+
+pub spec fn are_families(from: [Angle]) -> Bool {
+  every j, family in from {
+    family >= 0 and every i in 0..j { from[i] != family }
+  }
+}
+
+pub spec fn is_balanced_in(half: [Angle], from: [Angle]) -> Bool {
+  (every ply in half { from.has(ply) or from.has(opposite(ply)) }) and every family in from {
+    half.count(ply => ply == family) == half.count(ply => ply == opposite(family))
+  }
+}
 
 // Returns the fewest plies of this family that are balanced.
 pub fn unit(family: Angle) -> List<Angle> {
   if is_slanted(family) { [family, opposite(family)] } else { [family] }
 }
 
-// Visits every balanced mix of `size` plies.
-pub fn each_mix(from: [Angle], size: Int, visit: fn([Share])) {
-  var mix = List<Share>()
-  complete_mix(edit mix, from, size, visit)
+// Returns every balanced mix of `size` plies.
+pub fn all_mixes(from: [Angle], size: Int) -> List<List<Share>> {
+  claim every half: List<Angle> {
+    if are_families(from) and is_balanced_in(half, from) and half.size == size {
+      any mix in result { is_well_formed(mix) and is_order_of(half, mix) }
+    }
+  } by {
+    half_is_order_of_its_mix(half, from)
+  }
+
+  var found = List<List<Share>>()
+  complete_mix([], from, size, edit found)
+  found
 }
 
-fn complete_mix(edit mix: List<Share>, from: [Angle], plies_left: Int, visit: fn([Share])) {
-  if plies_left == 0 { return visit(mix) }
+fn complete_mix(mix: [Share], from: [Angle], plies_left: Int, edit found: List<List<Share>>) {
+  claim (old found).is_prefix_of(found)
+  claim every half: List<Angle> {
+    if size_of(mix_of(half, from)) == plies_left { lists(found, mix + mix_of(half, from)) }
+  } by {
+    mix_size(half, from)
+  }
+
+  if plies_left == 0 { return found.push(mix) }
 
   // Pairs can't fill an odd number of plies, and trying all the ways to would take years.
   if plies_left % 2 == 1 and from.all(is_slanted) { return }
 
-  shares_before = mix.size
   for index, family in from {
-    members = unit(family)
-    for count in 1..=plies_left / members.size {
-      for angle in members { mix.push(Share { angle, count }) }
-      complete_mix(edit mix, from[index + 1..], plies_left - count * members.size, visit)
-      mix.truncate(shares_before)
+    invariant (old found).is_prefix_of(found)
+    invariant every half: List<Angle> {
+      if size_of(mix_of(half, from)) == plies_left {
+        lists(found, mix + mix_of(half, from)) or mix_of(half, from) == mix_of(half, from[index..])
+      }
+    }
+
+    width = unit(family).size
+    spec before = found
+    for fewer in 0..plies_left / width {
+      invariant before.is_prefix_of(found)
+      invariant every half: List<Angle> {
+        if size_of(mix_of(half, from[index..])) == plies_left
+            and 0 < half.count(ply => ply == family) <= fewer {
+          lists(found, mix + mix_of(half, from[index..]))
+        }
+      }
+
+      count = fewer + 1
+      longer = mix + shares(family, count)
+      complete_mix(longer, from[index + 1..], plies_left - count * width, edit found)
+      prove every half: List<Angle> {
+        if size_of(mix_of(half, from[index..])) == plies_left
+            and half.count(ply => ply == family) == count {
+          lists(found, mix + mix_of(half, from[index..]))
+        }
+      } by {
+        mix_from(half, from, index)
+        prove size_of(mix_of(half, from[index + 1..])) == plies_left - count * width
+        prove mix + mix_of(half, from[index..]) == longer + mix_of(half, from[index + 1..])
+      }
+    }
+
+    prove every half: List<Angle> {
+      if size_of(mix_of(half, from[index..])) == plies_left {
+        lists(found, mix + mix_of(half, from[index..]))
+          or mix_of(half, from[index..]) == mix_of(half, from[index + 1..])
+      }
+    } by {
+      mix_from(half, from, index)
     }
   }
+}
+
+fn shares(family: Angle, count: Int) -> List<Share> {
+  unit(family).map(angle => Share { angle, count })
 }
 
 // Puts a mix in an order that keeps every run short enough, or returns none if there's no such
@@ -149,7 +224,7 @@ fn most_left(mix: [Share], left: [Int], run: Run, max_run: MaxRun) -> Size? {
   choice
 }
 
-// Returns how many mixes `each_mix` would visit. It's a float because it can be astronomical.
+// Returns how many mixes `all_mixes` would list. It's a float because it can be astronomical.
 pub fn mix_count(from: [Angle], size: Int) -> F64 {
   var ways = List.filled(size + 1, 0.0)
   ways[0] = 1.0

@@ -73,10 +73,10 @@ fn best_stack(job: Job, ply_count: Int, method: Method, thinner: [Candidate]) ->
 fn best_of_every_mix(job: Job, ply_count: Int) -> Candidate? {
   var best: Candidate? = none
   for middle in possible_middles(job.rules.angles, ply_count) {
-    mixes.each_mix(mixes.families(job.rules.angles), ply_count / 2, mix => {
-      half = mixes.arrange(mix, middle, job.rules.max_run) else return
+    for mix in mixes.all_mixes(mixes.families(job.rules.angles), ply_count / 2) {
+      half = mixes.arrange(mix, middle, job.rules.max_run) else continue
       keep_stronger(edit best, Candidate.of(job, half, middle))
-    })
+    }
   }
 
   best
