@@ -2,7 +2,7 @@
 import ./jobs { Job }
 import ./laminates { Laminate, Load, face_height }
 import ./materials { Material }
-import ./stacks { Stack, obeys }
+import ./stacks { Stack, has_same_plies, obeys }
 import ./strength { Limit }
 
 // A ply's limit in the load case that's worst for it.
@@ -47,16 +47,17 @@ spec fn is_worst(verdict: Verdict, job: Job, stack: Stack, index: Int) -> Bool {
     and (verdict.limit == top or verdict.limit == bottom)
 }
 
+pub spec fn is_true_to(design: Design, job: Job) -> Bool {
+  design.verdicts.size == design.stack.plies.size and every index, verdict in design.verdicts {
+    verdict.limit.load_factor >= 1.0 and is_worst(verdict, job, design.stack, index)
+  }
+}
+
 // Returns the design, or none if the stack breaks one of the job's rules or any ply fails. It takes
 // nothing on trust from the search that proposed the stack.
 pub fn approve(job: Job, proposed: Stack) -> Design? {
   claim (result is not none) == passes(job, proposed)
-  claim if result is some(design) { design.stack == proposed }
-  claim if result is some(design) {
-    design.verdicts.size == design.stack.plies.size and every index, verdict in design.verdicts {
-      verdict.limit.load_factor >= 1.0 and is_worst(verdict, job, design.stack, index)
-    }
-  }
+  claim if result is some(design) { design.stack == proposed and is_true_to(design, job) }
 
   proof stacks.is_its_half_mirrored(proposed)
   stack = try Stack.mirror(proposed.half(), proposed.middle(), job.rules)
@@ -174,4 +175,22 @@ pub fn cooling_share(job: Job, stack: Stack) -> F64 {
   }
 
   most
+}
+
+pub proof fn any_order_survives(job: Job, stack: Stack, reordered: Stack) {
+  require not job.has_bending(), has_same_plies(reordered, stack), survives(job, stack)
+  claim survives(job, reordered)
+
+  prove every index, angle in reordered.plies { carries(job, reordered, index, 1.0) } by {
+    prove stack.plies.count(ply => ply == angle) > 0
+    twin = stack.plies.find(angle) else 0
+    prove stack.plies[twin] == angle and carries(job, stack, twin, 1.0)
+    prove every case in job.cases {
+      1.0 <= face_limit(job.material, reordered, index, index, case.load).load_factor
+        and 1.0 <= face_limit(job.material, reordered, index, index + 1, case.load).load_factor
+    } by {
+      laminates.order_only_affects_bending(job.material, reordered, stack, angle, case.load)
+      prove 1.0 <= face_limit(job.material, stack, twin, twin, case.load).load_factor
+    }
+  }
 }

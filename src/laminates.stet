@@ -5,7 +5,7 @@
 import ./angles { Angle }
 import ./materials { Material }
 import ./matrices { Matrix, Vector }
-import ./stacks { Stack }
+import ./stacks { Stack, has_same_plies }
 
 // Forces are in N per mm of edge, and moments in N·mm per mm. A positive moment stretches the top.
 pub data Load { forces: Vector, moments: Vector, degrees_above_cure: F64 }
@@ -155,4 +155,32 @@ pub inline fn Laminate.stress(self, group: Group, load: Load) -> PlyStress {
       ply_stiffness.apply(group.to_ply.apply(@bending.solve(load.moments)))
     },
   }
+}
+
+// With no moments, the order of the plies makes no difference to their stress, even in its
+// rounding.
+pub proof fn order_only_affects_bending(
+  material: Material,
+  a: Stack,
+  b: Stack,
+  angle: Angle,
+  load: Load,
+) {
+  require has_same_plies(a, b), a.plies.has(angle), load.moments == Vector {}
+
+  spec one = Laminate(material, a)
+  spec other = Laminate(material, b)
+  claim identical(one.stress(one.group(angle), load), other.stress(other.group(angle), load))
+
+  prove every ply in a.plies { b.plies.has(ply) } by {
+    prove b.plies.count(each => each == ply) > 0
+  }
+
+  prove every ply in b.plies { a.plies.has(ply) } by {
+    prove a.plies.count(each => each == ply) > 0
+  }
+
+  same_members_sorted(distinct_angles(a), distinct_angles(b), (x, y) => x < y)
+  prove identical(tally(a), tally(b))
+  prove identical(one.membrane, other.membrane)
 }

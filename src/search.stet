@@ -1,13 +1,15 @@
 // Searches thicker and thicker stacks until one passes. Every ply weighs the same, so the first
 // thickness that passes is the lightest.
-import ./angles { Angle }
+part proofs/search
+
+import ./angles { Angle, opposite }
 import ./annealing
 import ./candidates { Candidate, is_strong_enough, keep_stronger, possible_middles }
-import ./designs { Design, approve, passes, survives }
+import ./designs { Design, approve, is_true_to, passes }
 import ./jobs { Job }
-import ./mixes
+import ./mixes { Share, is_order_of, is_well_formed }
 import ./odometer { is_in_base, will_reach }
-import ./stacks { Stack, obeys }
+import ./stacks { Stack, has_same_plies, mirrored }
 
 // A thickness with more stacks to try than these is annealed. Each takes a fraction of a second.
 const max_orders = 600_000.0
@@ -24,11 +26,18 @@ pub data Outcome { finding: Finding, ruled_out: Int }
 
 pub fn choose(job: Job, max_plies: Int) -> Outcome {
   claim if result.finding is :passing(design) {
-    obeys(design.stack.plies, job.rules) and survives(job, design.stack)
+    passes(job, design.stack) and is_true_to(design, job)
+  }
+
+  // Of all the stacks that there are, none that's ruled out passes.
+  claim every stack: Stack {
+    stack.plies.size > result.ruled_out or not passes(job, stack)
   }
 
   var closest: Candidate? = none, recent = List<Candidate>(), ruled_out = 0
   for ply_count in 1..=max_plies {
+    invariant every stack: Stack { stack.plies.size > ruled_out or not passes(job, stack) }
+
     method = method_for(job, ply_count)
     best = best_stack(job, ply_count, method, recent)
     if best is some(found) and found.load_factor >= 1.0 {
@@ -49,6 +58,8 @@ pub fn choose(job: Job, max_plies: Int) -> Outcome {
 type Method = every_order | every_mix | annealing
 
 fn method_for(job: Job, ply_count: Int) -> Method {
+  claim if result == :every_mix { not job.has_bending() }
+
   permitted = job.rules.angles
   middles = F64(possible_middles(permitted, ply_count).size)
   if middles == 0.0 { return :every_order }  // There's nothing to try.
@@ -63,6 +74,9 @@ fn method_for(job: Job, ply_count: Int) -> Method {
 }
 
 fn best_stack(job: Job, ply_count: Int, method: Method, thinner: [Candidate]) -> Candidate? {
+  proved require if method == :every_mix { not job.has_bending() }
+  claim method == :annealing or is_strong_enough(result) or none_passes(job, ply_count)
+
   match method {
     :every_order => best_of_every_order(job, ply_count)
     :every_mix => best_of_every_mix(job, ply_count)
@@ -71,15 +85,58 @@ fn best_stack(job: Job, ply_count: Int, method: Method, thinner: [Candidate]) ->
 }
 
 fn best_of_every_mix(job: Job, ply_count: Int) -> Candidate? {
+  proved require not job.has_bending()
+  claim is_strong_enough(result) or none_passes(job, ply_count)
+
+  families = mixes.families(job.rules.angles)
+  listed = mixes.all_mixes(families, ply_count / 2)
+  prove every stack: Stack {
+    if stack.plies.size == ply_count and passes(job, stack) { is_listed(stack, listed) }
+  } by {
+    half_is_balanced(stack, families)
+  }
+
   var best: Candidate? = none
   for middle in possible_middles(job.rules.angles, ply_count) {
-    for mix in mixes.all_mixes(mixes.families(job.rules.angles), ply_count / 2) {
-      half = mixes.arrange(mix, middle, job.rules.max_run) else continue
-      keep_stronger(edit best, Candidate.of(job, half, middle))
-    }
+    keep_stronger(edit best, best_mix(job, listed, middle))
   }
 
   best
+}
+
+spec fn is_listed(stack: Stack, listed: [List<Share>]) -> Bool {
+  any mix in listed { is_well_formed(mix) and is_order_of(stack.half(), mix) }
+}
+
+fn best_mix(job: Job, listed: [List<Share>], middle: Angle?) -> Candidate? {
+  proved require not job.has_bending()
+  claim every stack: Stack {
+    if is_listed(stack, listed) and stack.middle() == middle and passes(job, stack) {
+      is_strong_enough(result)
+    }
+  }
+
+  var best: Candidate? = none
+  for mix in listed { keep_stronger(edit best, one_order(job, mix, middle)) }
+  best
+}
+
+// This one order stands for them all: if any passes, it does.
+fn one_order(job: Job, mix: [Share], middle: Angle?) -> Candidate? {
+  proved require not job.has_bending()
+  claim every stack: Stack {
+    if is_well_formed(mix)
+        and is_order_of(stack.half(), mix)
+        and stack.middle() == middle
+        and passes(job, stack) {
+      is_strong_enough(result)
+    }
+  } by {
+    arranged_order_passes(job, stack, mix)
+  }
+
+  half = try mixes.arrange(mix, middle, job.rules.max_run)
+  Candidate.of(job, half, middle)
 }
 
 fn best_of_every_order(job: Job, ply_count: Int) -> Candidate? {

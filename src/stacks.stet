@@ -37,6 +37,12 @@ pub spec fn obeys(plies: [Angle], rules: Rules) -> Bool {
   has_short_runs(plies, rules.max_run) and every ply in plies { rules.angles.has(ply) }
 }
 
+pub spec fn has_same_plies(a: Stack, b: Stack) -> Bool {
+  every angle: Angle {
+    a.plies.count(ply => ply == angle) == b.plies.count(ply => ply == angle)
+  }
+}
+
 pub spec fn mirrored(half: [Angle], middle: Angle?) -> [Angle] {
   if middle is some(angle) { half + [angle] + half.reversed() } else { half + half.reversed() }
 }

@@ -1,0 +1,73 @@
+// Why trying one order of each mix covers every stack, when nothing bends the panel.
+part of search
+
+proof fn half_is_balanced(stack: Stack, families: [Angle]) {
+  require every ply in stack.plies { ply < 0 or families.has(ply) }
+  claim mixes.is_balanced_in(stack.half(), families)
+
+  half = stack.half()
+  prove every ply in half { families.has(ply) or families.has(opposite(ply)) } by {
+    stacks.has_as_many_opposite(stack, ply)
+    prove stack.plies.has(ply) and stack.plies.has(opposite(ply))
+  }
+
+  stacks.is_its_half_mirrored(stack)
+  prove every family in families {
+    half.count(ply => ply == family) == half.count(ply => ply == opposite(family))
+  } by {
+    stacks.has_as_many_opposite(stack, family)
+    stacks.mirroring_doubles(half, stack.middle(), family)
+    stacks.mirroring_doubles(half, stack.middle(), opposite(family))
+  }
+}
+
+proof fn orders_have_same_plies(stack: Stack, half: [Angle], mix: [Share]) {
+  require is_order_of(stack.half(), mix), is_order_of(half, mix)
+
+  spec plies = mirrored(half, stack.middle())
+  claim every angle: Angle {
+    plies.count(ply => ply == angle) == stack.plies.count(ply => ply == angle)
+  }
+
+  claim plies.size > 0 and stacks.is_balanced(plies)
+
+  stacks.is_its_half_mirrored(stack)
+  prove every angle: Angle {
+    plies.count(ply => ply == angle) == stack.plies.count(ply => ply == angle)
+  } by {
+    prove half.count(ply => ply == angle) == stack.half().count(ply => ply == angle)
+    stacks.mirroring_doubles(half, stack.middle(), angle)
+    stacks.mirroring_doubles(stack.half(), stack.middle(), angle)
+  }
+
+  prove every angle in plies {
+    plies.count(ply => ply == angle) == plies.count(ply => ply == opposite(angle))
+  } by {
+    stacks.has_as_many_opposite(stack, angle)
+    partner = opposite(angle)
+    prove plies.count(ply => ply == angle) == stack.plies.count(ply => ply == angle)
+    prove plies.count(ply => ply == partner) == stack.plies.count(ply => ply == partner)
+  }
+}
+
+proof fn arranged_order_passes(job: Job, stack: Stack, mix: [Share]) {
+  require not job.has_bending(),
+    passes(job, stack),
+    is_well_formed(mix),
+    is_order_of(stack.half(), mix)
+  claim if mixes.arrange(mix, stack.middle(), job.rules.max_run) returns arranged {
+    arranged is some(half)
+      and if Stack.mirror(half, stack.middle(), job.rules) returns made {
+        made is some(reordered) and passes(job, reordered)
+      }
+  }
+
+  stacks.is_its_half_mirrored(stack)
+  if mixes.arrange(mix, stack.middle(), job.rules.max_run) is some(half) {
+    orders_have_same_plies(stack, half, mix)
+    if Stack.mirror(half, stack.middle(), job.rules) is some(reordered) {
+      prove has_same_plies(reordered, stack)
+      designs.any_order_survives(job, stack, reordered)
+    }
+  }
+}
