@@ -2,7 +2,7 @@
 import printf
 import unicode
 import ./angles
-import ./designs { Design, Verdict, cooling_share, judge }
+import ./designs { Design, Verdict, cooling_share, is_true_to, judge, passes }
 import ./jobs { Job }
 import ./stacks { Stack }
 
@@ -10,6 +10,9 @@ import ./stacks { Stack }
 const rounding_noise = 1e-9
 
 pub fn describe_design(job: Job, design: Design, ruled_out: Int) -> Text {
+  proved require passes(job, design.stack) and is_true_to(design, job)
+  proved require every other: Stack { other.plies.size > ruled_out or not passes(job, other) }
+
   stack = design.stack
   thickness_mm = F64(stack.plies.size) * job.material.thickness_mm
   kg_per_m2 = thickness_mm / 1000.0 * job.material.density_kg_m3
@@ -18,7 +21,7 @@ pub fn describe_design(job: Job, design: Design, ruled_out: Int) -> Text {
   lines: List<Text> = [
     "Lightest passing stack found: {stack.notation()}",
     "{count_plies(stack.plies.size)}, {thickness_mm.to_fixed(3)} mm, {kg_per_m2.to_fixed(3)} kg/m²",
-    if ruled_out == stack.plies.size - 1 { "No lighter stack passes." } else { caveat(ruled_out) },
+    if ruled_out == stack.plies.size - 1 { assurance(job, stack) } else { caveat(ruled_out) },
     "",
     first_failure(job, design),
     "Cooling alone uses up to {cooling_percent}% of a ply's strength.",
@@ -31,6 +34,8 @@ pub fn describe_design(job: Job, design: Design, ruled_out: Int) -> Text {
 
 // Says what was wrong with the strongest stack, so that the designer knows what to change.
 pub fn describe_closest(job: Job, closest: Stack?, max_plies: Int, ruled_out: Int) -> Text {
+  proved require every other: Stack { other.plies.size > ruled_out or not passes(job, other) }
+
   var heading = "Found no passing stack of up to {count_plies(max_plies)}."
   if ruled_out < max_plies { heading.add("\n{caveat(ruled_out)}") }
 
@@ -47,6 +52,15 @@ pub fn describe_closest(job: Job, closest: Stack?, max_plies: Int, ruled_out: In
   }
 
   "{heading}\n{detail}: {failure}."
+}
+
+// The caller has to prove that this is so.
+fn assurance(job: Job, stack: Stack) -> Text {
+  proved require every other: Stack {
+    other.plies.size >= stack.plies.size or not passes(job, other)
+  }
+
+  "No lighter stack passes."
 }
 
 fn caveat(ruled_out: Int) -> Text {
@@ -95,8 +109,17 @@ fn ply_table(job: Job, design: Design) -> Text {
 
 // Returns how much the load can grow before the ply fails.
 fn margin(load_factor: F64) -> Text {
-  percent = ((load_factor - 1.0) * 1000.0).floor() / 10.0
+  percent = margin_percent(load_factor)
   if percent > 9999.0 { ">9999%" } else { "+{percent.to_fixed(1)}%" }
+}
+
+fn margin_percent(load_factor: F64) -> F64 {
+  // It's rounded down by at most a tenth, and never up, apart from a float's last digits.
+  claim if 1.0 <= load_factor <= 101.0 {
+    -1e-10 <= (load_factor - 1.0) * 100.0 - result <= 0.1 + 1e-10
+  }
+
+  ((load_factor - 1.0) * 1000.0).floor() / 10.0
 }
 
 expect margin(1.0) == "+0.0%" and margin(1.12399) == "+12.3%" and margin(2.5) == "+150.0%"
