@@ -1,4 +1,4 @@
-// A slow and obvious version of the mechanics, from the textbook. It calls none of the real code.
+// A slow and obvious version of the rules and the mechanics. It calls none of the real code.
 import ./angles { Angle }
 import ./jobs { Job }
 import ./materials { Material }
@@ -162,4 +162,28 @@ fn fails_by(ply: Material, face: Face, manner: Str) -> Bool {
 pub fn cooling_share(ply: Material, among: [Face]) -> F64 {
   shares = among.map(face => 1.0 / breaking_factor(ply, [0.0; 3], face.cooling))
   shares.max() else panic("a ply has faces")
+}
+
+pub fn is_allowed(job: Job, plies: [Angle]) -> Bool {
+  slanted = plies.filter(ply => ply != 90)
+  plies == plies.reversed()
+    and plies.all(ply => job.rules.angles.has(ply))
+    and plies.chunks_by(ply => ply).all(run => run.size <= job.rules.max_run)
+    and slanted.sorted() == slanted.map(ply => -ply).sorted()
+}
+
+// Lists every symmetric stack of this many plies, balanced or not.
+fn palindromes(permitted: [Angle], size: Int) -> List<List<Angle>> {
+  if size == 0 { return [[]] }
+  if size == 1 { return permitted.map(angle => [angle]) }
+  palindromes(permitted, size - 2)
+    .flat_map(core => permitted.map(angle => [angle] + core + [angle]))
+}
+
+// Returns the load factor of the strongest stack of this many plies, if the rules allow any.
+pub fn best_factor(job: Job, size: Int) -> F64? {
+  palindromes(job.rules.angles, size)
+    .filter(plies => is_allowed(job, plies))
+    .map(plies => least_factor(faces(job, plies)))
+    .max()
 }

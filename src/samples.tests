@@ -136,3 +136,33 @@ pub fn job_of(
   cases = loads.map(load => LoadCase { name: "test", load })
   Job { material, rules: Rules { angles, max_run }, cases }
 }
+
+type FamilyChoice = Int where 0 <= it <= 7
+type FamilyChoices = List<FamilyChoice> where 1 <= it.size <= 3
+type DrawnCases = List<Drawn> where 1 <= it.size <= 3
+pub type SmallRun = Int where 1 <= it <= 4
+
+// A generated job. It has at most six angles, so that the model can try all of its thin stacks.
+pub data DrawnJob {
+  ply: DrawnPly,
+  families: FamilyChoices,
+  max_run: SmallRun,
+  cases: DrawnCases,
+  bent_cases: [Bool; 3],
+}
+
+pub fn DrawnJob.job(self) -> Job {
+  choices: List<Angle> = [0, 45, 90, 30, 60, 22.5, 80, 7.0001]
+  var permitted = List<Angle>()
+  for choice in @families {
+    permitted.push_unique(choices[choice])
+    permitted.push_unique(angles.opposite(choices[choice]))
+  }
+
+  // The odd sizes of these steps keep a load from being exactly what a stack can carry.
+  loads = List.filled_by(
+    @cases.size,
+    i => @cases[i].load(6.137, if @bent_cases[i] { 0.7193 } else { 0.0 }),
+  )
+  job_of(permitted, @max_run, loads, @ply.material())
+}

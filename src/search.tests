@@ -1,7 +1,8 @@
 import ./angles { Angle }
 import ./laminates { Load }
+import ./matrices { Vector }
 import ./model
-import ./samples { Drawn, job_of, pull }
+import ./samples { Drawn, DrawnJob, SmallRun, job_of, pull }
 
 fn chosen(job: Job, max_plies: Int) -> Text {
   match choose(job, max_plies).finding {
@@ -33,34 +34,12 @@ test "if nothing passes, the closest stack is reported" {
   expect chosen(job_of([45, -45], 1, [pull(1.0)]), 9) == "closest none"
 }
 
-// Lists every symmetric stack of this many plies, balanced or not.
-fn palindromes(permitted: [Angle], size: Int) -> List<List<Angle>> {
-  if size == 0 { return [[]] }
-  if size == 1 { return permitted.map(angle => [angle]) }
-  palindromes(permitted, size - 2)
-    .flat_map(core => permitted.map(angle => [angle] + core + [angle]))
-}
-
-fn modeled_best(job: Job, size: Int) -> F64? {
-  palindromes(job.rules.angles, size)
-    .filter(plies => plies.count(ply => ply == 45) == plies.count(ply => ply == -45))
-    .filter(plies => plies.chunks_by(ply => ply).all(run => run.size <= job.rules.max_run))
-    .map(plies => model.least_factor(model.faces(job, plies)))
-    .max()
-}
-
-type SmallRun = Int where 1 <= it <= 4
-
-test "the choice is the model's lightest stack, and its strongest of that weight" (
-  case: Drawn,
-  max_run: SmallRun,
-  has_bending: Bool,
-) {
-  // The odd sizes of these steps keep a load from being exactly what a stack can carry.
-  job = job_of([0, 45, -45, 90], max_run, [case.load(6.1, if has_bending { 0.31 } else { 0.0 })])
-  Outcome { finding, ruled_out } = choose(job, 7)
-  for size in 1..=7 {
-    best = modeled_best(job, size) else continue
+fn expect_models_choice(job: Job, max_plies: Int) {
+  Outcome { finding, ruled_out } = choose(job, max_plies)
+  var closest = List<F64>()
+  for size in 1..=max_plies {
+    best = model.best_factor(job, size) else continue
+    closest.push(best)
     if best < 1.0 { continue }
 
     :passing(design) = finding else panic("the model found a passing stack of {size} plies")
@@ -69,7 +48,36 @@ test "the choice is the model's lightest stack, and its strongest of that weight
     return
   }
 
-  expect finding is :closest(_) and ruled_out == 7
+  :closest(found) = finding else panic("the model found no passing stack")
+  expect ruled_out == max_plies and (found is none) == closest.is_empty()
+  expect model.agree(found?.load_factor else 0.0, closest.max() else 0.0)
+}
+
+test "the choice is the model's lightest stack, and its strongest of that weight" (
+  case: Drawn,
+  max_run: SmallRun,
+  has_bending: Bool,
+) {
+  // The odd sizes of these steps keep a load from being exactly what a stack can carry.
+  job = job_of([0, 45, -45, 90], max_run, [case.load(6.1, if has_bending { 0.31 } else { 0.0 })])
+  expect_models_choice(job, 13)
+}
+
+test "the choice is the model's for other plies and angles, and several load cases" (
+  drawn: DrawnJob,
+) {
+  set_time_limit(120s)
+  expect_models_choice(drawn.job(), 12)
+}
+
+// The claims would let it rule out nothing, and always say that it may have missed a stack.
+test "with the usual angles, it tries every stack of up to 19 plies, or 200 with no bending" {
+  flat = job_of([0, 45, -45, 90], 4, [pull(1.0)])
+  for ply_count in 1..=200 { expect method_for(flat, ply_count) == :every_mix }
+
+  twist = Load { ..pull(0.0), moments: Vector { xy: 1.0 } }
+  bent = job_of([0, 45, -45, 90], 4, [pull(1.0), twist])
+  for ply_count in 1..=19 { expect method_for(bent, ply_count) == :every_order }
 }
 
 test "with no bending, the best mix is as strong as the best order" (
@@ -122,9 +130,6 @@ test "an annealed stack obeys the rules, and the model finds that every ply surv
   job = job_of(permitted, max_run, loads)
   :passing(design) = choose(job, 60).finding else panic("no stack was found")
   plies = design.stack.plies
-  expect plies == plies.reversed() and plies.all(ply => permitted.has(ply))
-  expect plies.chunks_by(ply => ply).all(run => run.size <= max_run)
-  expect plies.filter(ply => ply != 90).sorted()
-    == plies.filter(ply => ply != 90).map(ply => -ply).sorted()
+  expect model.is_allowed(job, plies)
   expect model.faces(job, plies).all(face => face.factor >= 1.0 - 1e-9)
 }
