@@ -1,5 +1,9 @@
 // These tests run the real main on a simulated machine.
 import server/scenarios { CommandResult, run_command, start_command }
+import ./angles
+import ./materials { Material }
+import ./reading
+import ./samples { DrawnJob, pull }
 
 const panel_file: [u8] = embed "../examples/panel.json"
 const panel_report: [u8] = embed "../examples/panel.txt"
@@ -17,6 +21,59 @@ fn job_with(settings: Str, case: Str) -> Text {
 test "the example prints its stack, and each ply's margin" with scenarios {
   with_tool(() => {
     expect run_command("panel.json") == CommandResult { stdout: panel_report.utf8_lossy() }
+  })
+}
+
+type RoomTemperature = Int where 0 <= it <= 100
+
+fn ply_json(ply: Material) -> Text {
+  """
+    \{"thickness_mm": {ply.thickness_mm}, "density_kg_m3": {ply.density_kg_m3},
+    "e1_gpa": {ply.e1_gpa}, "e2_gpa": {ply.e2_gpa}, "g12_gpa": {ply.g12_gpa}, "nu12": {ply.nu12},
+    "alpha1_ppm_per_c": {ply.alpha1_ppm_per_c}, "alpha2_ppm_per_c": {ply.alpha2_ppm_per_c},
+    "xt_mpa": {ply.xt_mpa}, "xc_mpa": {ply.xc_mpa},
+    "yt_mpa": {ply.yt_mpa}, "yc_mpa": {ply.yc_mpa}, "s_mpa": {ply.s_mpa}}
+    """
+}
+
+// Returns a file that asks for this job, with a cure at 120 °C.
+fn job_file(job: jobs.Job, room: RoomTemperature) -> Text {
+  cases = job.cases.map(case => {
+    (n, m) = (case.load.forces, case.load.moments)
+    """
+      \{"name": "{case.name}", "temperature_c": {120.0 + case.load.degrees_above_cure},
+      "nx": {n.x}, "ny": {n.y}, "nxy": {n.xy}, "mx": {m.x}, "my": {m.y}, "mxy": {m.xy}}
+      """
+  })
+
+  permitted = job.rules.angles.map(angle => angles.text(angle))
+  """
+    \{"ply": {ply_json(job.material)}, "angles": [{permitted.join(", ")}],
+    "max_run": {job.rules.max_run}, "cure_temperature_c": 120, "room_temperature_c": {room},
+    "load_cases": [{cases.join(", ")}]}
+    """
+}
+
+fn with_cooling(job: jobs.Job, room: RoomTemperature) -> jobs.Job {
+  cooled = jobs.LoadCase { name: "cooling to room temperature", load: pull(0.0, F64(room - 120)) }
+  jobs.Job { ..job, cases: job.cases + [cooled] }
+}
+
+test "all that's printed for a generated job is true in the model" (
+  drawn: DrawnJob,
+  room: RoomTemperature,
+) with scenarios {
+  set_time_limit(120s)
+  job = with_cooling(drawn.job(), room)
+  with_tool(() => {
+    result = run_command("- --max-plies 10", input: job_file(drawn.job(), room))
+    if result.exit_code == 0 {
+      expect result.stderr == ""
+      reading.expect_true_report(job, result.stdout)
+    } else {
+      expect result.exit_code == 1 and result.stdout == ""
+      reading.expect_true_refusal(job, 10, result.stderr)
+    }
   })
 }
 

@@ -133,7 +133,7 @@ pub fn job_of(
   loads: [Load],
   material: Material = graphite,
 ) -> Job {
-  cases = loads.map(load => LoadCase { name: "test", load })
+  cases = List.filled_by(loads.size, i => LoadCase { name: "case {i}", load: loads[i] })
   Job { material, rules: Rules { angles, max_run }, cases }
 }
 

@@ -1,0 +1,153 @@
+// Reads what the tool printed as the designer would, and holds each statement to the model.
+import ./angles { Angle, Degrees }
+import ./jobs { Job }
+import ./model { Face }
+
+// The model rounds differently from the real code.
+const slack = 1e-8
+
+// Returns what stands in place of each * in the pattern.
+fn blanks(line: Str, pattern: Str) -> List<Text> {
+  parts = pattern.split('*').list()
+  var found = List<Text>(), rest = line.strip_prefix(parts[0]) else panic("{line} isn't {pattern}")
+  for part in parts[1..] {
+    (blank, some(after)) = rest.cut_text(part) else panic("{line} isn't {pattern}")
+    found.push(blank)
+    rest = after
+  }
+
+  expect rest == ""
+  found
+}
+
+fn number(text: Str) -> F64 { text.to_float() else panic("{text} isn't a number") }
+
+fn whole(text: Str) -> Int { text.to_int() else panic("{text} isn't a whole number") }
+
+fn angle(text: Str) -> Angle { Degrees.read(text) else panic("{text} isn't an angle") }
+
+fn plies_of(notation: Str) -> List<Angle> {
+  parts = notation.split('/').list()
+  half = parts.filter(part => not part.starts_with("(")).map(part => angle(part))
+  middle = parts[half.size..].map(part => angle(blanks(part, "(*)")[0]))
+  half + middle + half.reversed()
+}
+
+fn case_named(job: Job, name: Str) -> Int {
+  job.cases.find_where(case => case.name == name) else panic("there's no case called {name}")
+}
+
+// Checks the whole report of a passing stack.
+pub fn expect_true_report(job: Job, report: Str) {
+  lines = report.lines()
+  plies = plies_of(blanks(lines[0], "Lightest passing stack found: [*]s")[0])
+  faces = model.faces(job, plies)
+  expect model.is_allowed(job, plies)
+  expect model.least_factor(faces) >= 1.0 - slack
+
+  expect_size(job, plies.size, lines[1])
+  if lines[2] == "No lighter stack passes." {
+    expect_none_passes(job, plies.size - 1)
+  } else {
+    expect_caveat(job, lines[2], plies.size - 1)
+  }
+
+  expect_first_failure(job, plies, faces, lines[4])
+  cooling = number(blanks(lines[5], "Cooling alone uses up to *% of a ply's strength.")[0]) / 100.0
+  expect -slack <= cooling - model.cooling_share(job.material, faces) <= 0.01
+
+  rows = lines[8..]
+  expect rows.size == plies.size
+  for index, row in rows { expect_row(job, plies, faces, index, row) }
+}
+
+fn expect_size(job: Job, ply_count: Int, line: Str) {
+  found = blanks(line, "* *, * mm, * kg/m²")
+  meters = F64(ply_count) * job.material.thickness_mm / 1e3
+  expect whole(found[0]) == ply_count
+  expect (number(found[2]) - meters * 1e3).abs() <= 0.0005 + slack
+  expect (number(found[3]) - meters * job.material.density_kg_m3).abs() <= 0.0005 + slack
+}
+
+// This stops at the first thickness that has too many stacks for the model.
+fn expect_none_passes(job: Job, most_plies: Int) {
+  for size in 1..=most_plies {
+    if job.rules.angles.size.pow((size + 1) / 2) > 10_000 { return }
+    expect (model.best_factor(job, size) else 0.0) < 1.0
+  }
+}
+
+fn expect_caveat(job: Job, line: Str, searched: Int) {
+  found = blanks(line, "Above * *, not every stack was tried, so one may have been missed.")
+  expect whole(found[0]) < searched
+  expect_none_passes(job, whole(found[0]))
+}
+
+fn expect_first_failure(job: Job, plies: [Angle], faces: [Face], line: Str) {
+  least = model.least_factor(faces)
+  if not least.is_finite() {
+    expect line == "No ply carries any load."
+    return
+  }
+
+  found = blanks(line, "First to fail: *, with a margin of *%.")
+  expect_weakest(job, plies, faces, found[0])
+  expect_margin("{found[1]}%", least)
+}
+
+fn expect_weakest(job: Job, plies: [Angle], faces: [Face], words: Str) {
+  found = blanks(words, `ply * (*°), by * in "*"`)
+  index = whole(found[0]) - 1
+  own = faces.filter(face => face.ply == index)
+  expect angle(found[1]) == plies[index]
+  expect model.agree(model.least_factor(own), model.least_factor(faces))
+  expect model.fails_first(job.material, own, case_named(job, found[3]), found[2])
+}
+
+// A margin is never more than the ply has, and is at most a tenth of a percent less.
+fn expect_margin(text: Str, modeled: F64) {
+  printed = 1.0 + number(if text == ">9999%" { "9999" } else { blanks(text, "+*%")[0] }) / 100.0
+  expect printed <= modeled * (1.0 + slack)
+  expect text == ">9999%" or printed + 0.001 >= modeled * (1.0 - slack)
+}
+
+fn expect_row(job: Job, plies: [Angle], faces: [Face], index: Int, row: Str) {
+  cells = row.split_text("  ").map(cell => Text(cell.trim())).filter(cell => cell != "")
+  expect whole(cells[0]) == index + 1 and angle(cells[1]) == plies[index]
+
+  own = faces.filter(face => face.ply == index)
+  factor = model.least_factor(own)
+  if not factor.is_finite() {
+    expect cells[2..] == ["no load"]
+    return
+  }
+
+  expect_margin(cells[2], factor)
+  expect model.fails_first(job.material, own, case_named(job, cells[4]), cells[3])
+  is_first = factor <= model.least_factor(faces) * (1.0 + 1e-9)
+  expect cells[5..].join("") == if is_first { "<- first" } else { "" }
+}
+
+// Checks what's said when every stack of up to `max_plies` was tried, and none passed.
+pub fn expect_true_refusal(job: Job, max_plies: Int, message: Str) {
+  [heading, detail] = message.lines() else panic("{message} isn't two lines")
+  expect heading == "Found no passing stack of up to {max_plies} plies."
+
+  factors = List.filled_by(max_plies, i => model.best_factor(job, i + 1))
+  best = factors.filter_map(factor => factor).max() else {
+    expect detail == "None can be built from these angles with this max_run."
+    return
+  }
+
+  if best == 0.0 {
+    found =
+      blanks(detail, `Every stack that was tried breaks from cooling alone, such as [*]s: *".`)
+    plies = plies_of(found[0])
+    expect model.is_allowed(job, plies)
+    expect_weakest(job, plies, model.faces(job, plies), found[1] + `"`)
+  } else {
+    found = blanks(detail, `The closest has * *, and fails at *% of its load: *".`)
+    expect model.agree(factors[whole(found[0]) - 1] else 0.0, best)
+    expect best < 1.0 and -slack <= best - number(found[2]) / 100.0 <= 0.01 + slack
+  }
+}

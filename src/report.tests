@@ -1,0 +1,21 @@
+import ./angles { Angle }
+import ./laminates { Load }
+import ./reading
+import ./samples { Drawn, DrawnPly, SmallRun, job_of }
+import ./search
+
+test "the report of an annealed stack is true in the model" (
+  ply: DrawnPly,
+  cases: [Drawn; 2],
+  max_run: SmallRun,
+) {
+  set_time_limit(120s)
+
+  // With this many angles, annealing starts at six plies. These loads never need sixty.
+  permitted: List<Angle> = List.filled_by(90, i => angles.Degrees.units((i - 44) * 20_000))
+  loads = cases.map(case => Load { ..case.load(6.137, 1.93), degrees_above_cure: -20.0 })
+  job = job_of(permitted, max_run, loads, ply.material())
+  outcome = search.choose(job, 60)
+  :passing(design) = outcome.finding else panic("no stack was found")
+  reading.expect_true_report(job, describe_design(job, design, outcome.ruled_out))
+}
