@@ -19,3 +19,15 @@ test "the report of an annealed stack is true in the model" (
   :passing(design) = outcome.finding else panic("no stack was found")
   reading.expect_true_report(job, describe_design(job, design, outcome.ruled_out))
 }
+
+test "the report of a thick stack is true in the model, and admits that one may have been missed" {
+  set_time_limit(120s)
+  permitted: List<Angle> = List.filled_by(36, i => angles.Degrees.units((i - 17) * 50_000))
+  case = Drawn { forces: [9, 4, -3], moments: [2, -5, 1], chill: 5 }
+  job = job_of(permitted, 2, [case.load(90.0, each(0.0, 20.0))], samples.glass)
+  outcome = search.choose(job, 200)
+  :passing(design) = outcome.finding else panic("no stack was found")
+  report = describe_design(job, design, outcome.ruled_out)
+  expect design.stack.plies.size > 50 and report.contains("not every stack was tried")
+  reading.expect_true_report(job, report)
+}
