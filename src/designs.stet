@@ -141,7 +141,6 @@ pub fn least_load_factor(job: Job, stack: Stack) -> F64 {
 
     first = stack.plies.find(group.angle) else panic("a group has plies")
     last = stack.plies.size - 1 - first
-    prove stack.plies[last] == group.angle
     prove identical(laminate.group(group.angle), group)
     prove if survives(job, stack) {
       carries(job, stack, first, 1.0) and carries(job, stack, last, 1.0)
@@ -150,13 +149,9 @@ pub fn least_load_factor(job: Job, stack: Stack) -> F64 {
     top = face_height(first, stack.plies.size, job.material.thickness_mm)
     bottom = face_height(last + 1, stack.plies.size, job.material.thickness_mm)
     for case in job.cases {
-      invariant if survives(job, stack) { least >= 1.0 }
-
       stress = laminate.stress(group, case.load)
       upper = strength.limit(job.material, stress.cooling, stress.loading(top))
       lower = strength.limit(job.material, stress.cooling, stress.loading(bottom))
-      prove identical(upper, face_limit(job.material, stack, first, first, case.load))
-      prove identical(lower, face_limit(job.material, stack, last, last + 1, case.load))
       least = min(least, min(upper.load_factor, lower.load_factor))
     }
   }
@@ -182,7 +177,6 @@ pub proof fn any_order_survives(job: Job, stack: Stack, reordered: Stack) {
   claim survives(job, reordered)
 
   prove every index, angle in reordered.plies { carries(job, reordered, index, 1.0) } by {
-    prove stack.plies.count(ply => ply == angle) > 0
     twin = stack.plies.find(angle) else 0
     prove stack.plies[twin] == angle and carries(job, stack, twin, 1.0)
     prove every case in job.cases {

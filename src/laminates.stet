@@ -172,13 +172,8 @@ pub proof fn order_only_affects_bending(
   spec other = Laminate(material, b)
   claim identical(one.stress(one.group(angle), load), other.stress(other.group(angle), load))
 
-  prove every ply in a.plies { b.plies.has(ply) } by {
-    prove b.plies.count(each => each == ply) > 0
-  }
-
-  prove every ply in b.plies { a.plies.has(ply) } by {
-    prove a.plies.count(each => each == ply) > 0
-  }
+  prove every ply in a.plies { b.plies.has(ply) }
+  prove every ply in b.plies { a.plies.has(ply) }
 
   same_members_sorted(distinct_angles(a), distinct_angles(b), (x, y) => x < y)
   prove identical(tally(a), tally(b))

@@ -66,6 +66,7 @@ pub fn all_mixes(from: [Angle], size: Int) -> List<List<Share>> {
   found
 }
 
+// Adds to `found` each way to finish the mix with plies of these families.
 fn complete_mix(mix: [Share], from: [Angle], plies_left: Int, edit found: List<List<Share>>) {
   claim (old found).is_prefix_of(found)
   claim every half: List<Angle> {
@@ -81,6 +82,8 @@ fn complete_mix(mix: [Share], from: [Angle], plies_left: Int, edit found: List<L
 
   for index, family in from {
     invariant (old found).is_prefix_of(found)
+
+    // Each half is listed by now, unless it has none of the earlier families.
     invariant every half: List<Angle> {
       if size_of(mix_of(half, from)) == plies_left {
         lists(found, mix + mix_of(half, from)) or mix_of(half, from) == mix_of(half, from[index..])
@@ -154,7 +157,6 @@ pub fn arrange(mix: [Share], middle: Angle?, max_run: MaxRun) -> List<Angle>? {
   total = left.sum()
   for laid in 0..total {
     invariant left.size == mix.size and outward.size == laid and left.sum() == total - laid
-    invariant ends_in(mirrored(outward.reversed(), middle), run, max_run)
     invariant every ply in outward {
       any share in mix { share.angle == ply }
     }
@@ -165,6 +167,8 @@ pub fn arrange(mix: [Share], middle: Angle?, max_run: MaxRun) -> List<Angle>? {
       }
     }
 
+    // No run is too long so far, and if there was a way to finish, there still is.
+    invariant ends_in(mirrored(outward.reversed(), middle), run, max_run)
     invariant if is_well_formed(mix) and is_possible { can_finish(mix, left, run, max_run) }
 
     proof some_ply_has_room(mix, left, run, max_run)
@@ -212,9 +216,6 @@ fn most_left(mix: [Share], left: [Int], run: Run, max_run: MaxRun) -> Size? {
   var choice: Size? = none, most = 0
   for index, share in reverse mix {  // On a tie, the angle that's listed first ends up outside.
     invariant if choice is some(at) { at < mix.size and most == left[at] } else { most == 0 }
-    invariant every i in index..mix.size {
-      run.room_for(mix[i].angle, max_run) <= 0 or left[i] <= most
-    }
 
     if left[index] > most and run.room_for(share.angle, max_run) > 0 {
       (choice, most) = (index, left[index])

@@ -36,6 +36,7 @@ pub fn choose(job: Job, max_plies: Int) -> Outcome {
 
   var closest: Candidate? = none, recent = List<Candidate>(), ruled_out = 0
   for ply_count in 1..=max_plies {
+    // A thickness is only ruled out if all the thinner ones were.
     invariant every stack: Stack { stack.plies.size > ruled_out or not passes(job, stack) }
 
     method = method_for(job, ply_count)
@@ -167,6 +168,7 @@ fn best_order(job: Job, half_size: Int, middle: Angle?) -> Candidate? {
   permitted = job.rules.angles
   var best: Candidate? = none, digits = List.filled(half_size, 0)
   loop {
+    // Until a stack passes, every one that would is still to come.
     invariant every stack: Stack {
       if passes_around(job, stack, half_size, middle) and not is_strong_enough(best) {
         will_reach(digits, digits_of(stack.half(), permitted))
@@ -181,7 +183,6 @@ fn best_order(job: Job, half_size: Int, middle: Angle?) -> Candidate? {
           and digits != digits_of(stack.half(), permitted)
       }
     } by {
-      stacks.is_its_half_mirrored(stack)
       prove half != stack.half()
     }
 

@@ -41,7 +41,6 @@ proof fn mix_from(half: [Angle], from: [Angle], index: Int) {
   claim size_of(rest) >= 0
 
   prove from[index..][1..] == from[index + 1..]
-  mix_size(half, from[index + 1..])
 }
 
 proof fn mix_counts_plies(half: [Angle], from: [Angle]) {

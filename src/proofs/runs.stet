@@ -16,15 +16,6 @@ spec fn can_separate(count: Int, total: Int, room: Int, max_run: Int) -> Bool {
   count <= room + max_run * (total - count)
 }
 
-proof fn room_after_ply(core: [Angle], laid: Angle, angle: Angle, max_run: MaxRun) {
-  claim room_on([laid] + core + [laid], angle, max_run)
-    == if angle == laid { room_on(core, angle, max_run) - 1 } else { max_run }
-
-  grown = [laid] + core + [laid]
-  prove grown[0] == laid
-  prove every i in 0..core.size { grown[i + 1] == core[i] }
-}
-
 proof fn core_has_short_runs(core: [Angle], laid: Angle, max_run: MaxRun) {
   require has_short_runs([laid] + core + [laid], max_run)
   claim has_short_runs(core, max_run)
@@ -44,9 +35,6 @@ proof fn ply_fits_in_room(core: [Angle], laid: Angle, max_run: MaxRun) {
 
   grown = [laid] + core + [laid]
   if core.find_where(ply => ply != laid) is some(run) {
-    prove grown[run + 1] != grown[run]
-    prove grown[core.size - run + 1] != grown[core.size - run]
-    prove every i in 0..core.size { grown[i + 1] == core[i] }
     prove every end in max_run..grown.size { changes_within(grown, end - max_run, end) } by {
       prove if max_run < end <= core.size { changes_within(core, end - 1 - max_run, end - 1) }
     }
@@ -70,10 +58,8 @@ proof fn short_runs_are_separated(half: [Angle], middle: Angle?, angle: Angle, m
 
   if half.first() is some(laid) {
     core = mirrored(half[1..], middle)
-    prove half == [laid] + half[1..]
     mirroring_grows(laid, half[1..], middle)
     core_has_short_runs(core, laid, max_run)
-    room_after_ply(core, laid, angle, max_run)
     short_runs_are_separated(half[1..], middle, angle, max_run)
   }
 }
@@ -96,15 +82,8 @@ proof fn laying_keeps_runs_short(
   claim ends_in(mirrored((outward + [laid]).reversed(), middle), run.after(laid, max_run), max_run)
 
   core = mirrored(outward.reversed(), middle)
-  prove (outward + [laid]).reversed() == [laid] + outward.reversed()
   mirroring_grows(laid, outward.reversed(), middle)
   ply_fits_in_room(core, laid, max_run)
-  prove every angle: Angle {
-    run.after(laid, max_run).room_for(angle, max_run)
-      == room_on([laid] + core + [laid], angle, max_run)
-  } by {
-    room_after_ply(core, laid, angle, max_run)
-  }
 }
 
 spec fn can_finish(mix: [Share], left: [Int], run: Run, max_run: MaxRun) -> Bool {
@@ -127,10 +106,8 @@ proof fn order_shows_room(half: [Angle], mix: [Share], middle: Angle?, max_run: 
     can_separate(share.count, half.size, run.room_for(share.angle, max_run), max_run)
   } by {
     short_runs_are_separated(half, middle, share.angle, max_run)
-    prove run.room_for(share.angle, max_run) == room_on(mirrored([], middle), share.angle, max_run)
   }
 
-  prove mix.map(share => share.count).sum() == half.size
   prove if middle is none and max_run == 1 and half.size > 0 {
     changes_within(mirrored(half, middle), half.size - 1, half.size)
   }
@@ -139,19 +116,6 @@ proof fn order_shows_room(half: [Angle], mix: [Share], middle: Angle?, max_run: 
 proof fn some_ply_has_room(mix: [Share], left: [Int], run: Run, max_run: MaxRun) {
   claim if is_well_formed(mix) and can_finish(mix, left, run, max_run) and left.sum() > 0 {
     any i, share in mix { left[i] > 0 and run.room_for(share.angle, max_run) > 0 }
-  }
-
-  if is_well_formed(mix)
-      and can_finish(mix, left, run, max_run)
-      and left.find_where(count => count > 0) is some(at) {
-    prove left.sum() == left[..at].sum() + left[at] + left[at + 1..].sum()
-    prove left[..at].sum() == 0
-    prove can_separate(left[at], left.sum(), run.room_for(mix[at].angle, max_run), max_run)
-    if left[at + 1..].find_where(count => count > 0) is some(offset) {
-      prove left[at + 1 + offset] > 0 and mix[at + 1 + offset].angle != mix[at].angle
-    } else {
-      prove left[at + 1..].sum() == 0
-    }
   }
 }
 
@@ -173,19 +137,5 @@ proof fn laying_the_most_is_safe(
   spec next = run.after(mix[chosen].angle, max_run)
   claim if is_well_formed(mix) and can_finish(mix, left, run, max_run) {
     can_finish(mix, rest, next, max_run)
-  }
-
-  if is_well_formed(mix) and can_finish(mix, left, run, max_run) {
-    prove rest.sum() == left.sum() - 1
-    prove every i, share in mix {
-      can_separate(rest[i], rest.sum(), next.room_for(share.angle, max_run), max_run)
-    } by {
-      prove can_separate(left[i], left.sum(), run.room_for(share.angle, max_run), max_run)
-      prove if i != chosen {
-        share.angle != mix[chosen].angle and left[i] + left[chosen] <= left.sum()
-      }
-
-      cases i == chosen
-    }
   }
 }

@@ -8,17 +8,9 @@ proof fn half_is_balanced(stack: Stack, families: [Angle]) {
   half = stack.half()
   prove every ply in half { families.has(ply) or families.has(opposite(ply)) } by {
     stacks.has_as_many_opposite(stack, ply)
-    prove stack.plies.has(ply) and stack.plies.has(opposite(ply))
   }
 
   stacks.is_its_half_mirrored(stack)
-  prove every family in families {
-    half.count(ply => ply == family) == half.count(ply => ply == opposite(family))
-  } by {
-    stacks.has_as_many_opposite(stack, family)
-    stacks.mirroring_doubles(half, stack.middle(), family)
-    stacks.mirroring_doubles(half, stack.middle(), opposite(family))
-  }
 }
 
 proof fn orders_have_same_plies(stack: Stack, half: [Angle], mix: [Share]) {
@@ -66,7 +58,6 @@ proof fn arranged_order_passes(job: Job, stack: Stack, mix: [Share]) {
   if mixes.arrange(mix, stack.middle(), job.rules.max_run) is some(half) {
     orders_have_same_plies(stack, half, mix)
     if Stack.mirror(half, stack.middle(), job.rules) is some(reordered) {
-      prove has_same_plies(reordered, stack)
       designs.any_order_survives(job, stack, reordered)
     }
   }
