@@ -47,11 +47,20 @@ It tries one ply, then two, and so on, and prints the strongest stack that it fi
 Common jobs take from milliseconds to a few seconds. Permitting every whole degree, or needing hundreds of plies, can take a minute or more.
 
 ## What's proved, and what's tested
-**Proved:** every stack that the program builds is exactly symmetric, has equal numbers of plies at opposite slanted angles, uses only permitted angles, and has no run over the limit, even across the middle.
+A ply's *load factor* is how many times a case's load it can carry. Here a stack *passes* if it keeps the rules on its order and angles, and the computed load factor is at least 1 at both faces of every ply, in every load case, with the cooling stress included.
 
-**Checked on every run, by a check that's proved:** the search returns a stack only if each ply's computed load factor is at least 1 in every load case. The factor that it reports for a ply is no more than that ply's in any case.
+**Proved, for every job:**
+- Every stack that the program builds is exactly symmetric, has equal numbers of plies at opposite slanted angles, uses only permitted angles, and has no run over the limit, even across the middle. No stack that keeps those rules is refused as breaking them.
+- When the report says "No lighter stack passes", none does, in any order of any permitted angles. When it says "Above N plies, not every stack was tried", none of up to N plies passes. With no bending, the search tries just one order of each mix of plies, and that one passes if any does.
+- The load factor that's worked out for a ply is its least, over both faces and all the cases. The load case and the manner of failure that go with it are the ones computed for that least factor.
+- A ply whose computed cooling stress alone meets the failure criterion never passes.
+- A margin of up to 9999% is rounded down, by at most 0.1%, apart from a float's last digits.
+
+**Checked on every run, by a check that's proved:** a stack is proposed only if it passes. That check accepts every stack that passes, and no other.
+
+**Where the proofs stop:** they're about the load factors as they're computed in floating point, and don't show that those are right. They start from the job once it's been read, and end before numbers are put into text. They cover runs that finish, and don't rule out a crash or a long wait.
 
 **Only tested:**
-- Computing those load factors: the stiffness matrices, the cooling stress and the failure criterion. They're compared with textbook values, and with a separate model on generated stacks and loads.
-- That the lightest stack is found, and that "No lighter stack passes" is true. Thin stacks are compared with trying every one in the model.
-- Reading the job, naming the manner of failure, and printing the report.
+- The mechanics: the stiffness matrices, the cooling stress, the load factor that a stress gives, and the name of the manner of failure. They're compared with textbook values, and with a separate model on generated stacks, loads and plies. The plies are variations on two kinds of carbon, on glass, and on one that's stronger across its fibers than along them.
+- That the search does find a stack, that it's the strongest of its weight, and that the search only admits to missing stacks when it has to. Generated jobs with up to three load cases are compared with trying every stack of up to 12 plies in the model. Annealing promises no best answer, and is compared with trying every order on a few fixed jobs.
+- Reading the job, which includes adding the case for cooling to room temperature, and printing the report. Generated jobs are run through the command, and the printed stack, weight, margins, cases and manners of failure are read back and held to the model. So is the message when nothing passes.
