@@ -110,6 +110,24 @@ test "rules that allow no stack are blamed" with scenarios {
   })
 }
 
+test "nothing is said to be missed at a thickness that has no stacks" with scenarios {
+  case = `{"name": "a", "nxy": 300, "mx": 1}`
+  with_tool(() => {
+    impossible = job_with(`"angles": [45, -45], "max_run": 1, "cure_temperature_c": 120`, case)
+    expect run_command("- --max-plies 48", input: impossible).stderr == """
+      Found no passing stack of up to 48 plies.
+      None can be built from these angles with this max_run.
+
+      """
+
+    // Slanted plies come in fours, and every stack of four is tried.
+    slanted = List.filled_by(89, i => "{i + 1}, {-i - 1}").join(", ")
+    job = job_with(`"angles": [` + slanted + `], "max_run": 2, "cure_temperature_c": 120`, case)
+    expect run_command("-", input: job).stdout.lines()[1..3]
+      == ["8 plies, 1.000 mm, 1.600 kg/m²", "No lighter stack passes."]
+  })
+}
+
 test "a search that couldn't try every stack says so" with scenarios {
   job = job_with(
     `"angles": [0, 15, -15, 30, -30, 45, -45, 60, -60, 75, -75, 90], "max_run": 2, "cure_temperature_c": 20`,
