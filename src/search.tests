@@ -80,6 +80,28 @@ test "with the usual angles, it tries every stack of up to 19 plies, or 200 with
   for ply_count in 1..=19 { expect method_for(bent, ply_count) == :every_order }
 }
 
+// Annealing a thickness makes the report warn of missed stacks, and if it finds none at any, the
+// report says that none can be built.
+test "a thickness is only annealed if it has stacks, and then one of them is found" {
+  set_time_limit(120s)
+  var permitted: List<Angle> = each([], [0], [90], [90, 0])
+  for pair in 1..=each(0, 1, 2, 89) {
+    angle = angles.Degrees.units(pair * 10_000)
+    permitted.append([angle, -angle])
+  }
+
+  if permitted.is_empty() { return }
+
+  load = Load { ..pull(1e9), moments: Vector { x: each(0.0, 1.0) } }
+  job = job_of(permitted, each(1..=3), [load])
+  for ply_count in [1, 2, 3, 4, 5, 6, 7, 8, 9, 40, 41, 42, 43] {
+    if method_for(job, ply_count) != :annealing { continue }
+    expect annealing.best_found(job, ply_count, []) is some(found)
+      and found.stack.plies.size == ply_count
+      and model.is_allowed(job, found.stack.plies)
+  }
+}
+
 test "with no bending, the best mix is as strong as the best order" (
   case: Drawn,
   max_run: SmallRun,
