@@ -17,7 +17,7 @@
 7. I'm told that nothing lighter passes only if that's so.
 
 ## Other rules that a user would notice
-- A stack may have an odd number of plies, and then its middle one is at 0° or 90°. With a `max_run` of 1, every stack is odd.
+- A stack may have an odd number of plies, and then its middle one is at 0° or 90°. With a `max_run` of 1, every stack is odd. If every angle is slanted, plies come in fours.
 - A margin of exactly 0 passes. Margins are rounded down, and one over 9999% prints as `>9999%`.
 - A ply that cooling alone would break fails, even if the load would relieve that stress.
 - A matrix failure is called shear if shear uses more of its strength than the stress across the fibers does.

@@ -2,14 +2,14 @@
 // thickness that passes is the lightest.
 part proofs/search
 
-import ./angles { Angle, opposite }
+import ./angles { Angle, is_slanted, opposite }
 import ./annealing
 import ./candidates { Candidate, is_strong_enough, keep_stronger, possible_middles }
 import ./designs { Design, approve, is_true_to, passes }
 import ./jobs { Job }
 import ./mixes { Share, is_order_of, is_well_formed }
 import ./odometer { is_in_base, will_reach }
-import ./stacks { Stack, has_same_plies, mirrored }
+import ./stacks { Rules, Stack, has_same_plies, mirrored, obeys }
 
 // A thickness with more stacks to try than these is annealed. Each takes a fraction of a second.
 const max_orders = 600_000.0
@@ -56,15 +56,16 @@ pub fn choose(job: Job, max_plies: Int) -> Outcome {
   Outcome { finding: :closest(closest), ruled_out }
 }
 
-type Method = every_order | every_mix | annealing
+type Method = nothing_to_try | every_order | every_mix | annealing
 
 fn method_for(job: Job, ply_count: Int) -> Method {
   claim if result == :every_mix { not job.has_bending() }
+  claim if result == :nothing_to_try { none_passes(job, ply_count) }
+
+  if forbids_thickness(job.rules, ply_count) { return :nothing_to_try }
 
   permitted = job.rules.angles
   middles = F64(possible_middles(permitted, ply_count).size)
-  if middles == 0.0 { return :every_order }  // There's nothing to try.
-
   if job.has_bending() {
     orders = middles * F64(permitted.size).powi(ply_count / 2)
     if orders <= max_orders { :every_order } else { :annealing }
@@ -74,11 +75,27 @@ fn method_for(job: Job, ply_count: Int) -> Method {
   }
 }
 
+// Annealing one of these thicknesses would make the report warn of stacks that don't exist.
+fn forbids_thickness(rules: Rules, ply_count: Int) -> Bool {
+  claim every stack: Stack {
+    if stack.plies.size == ply_count and obeys(stack.plies, rules) { not result }
+  } by {
+    middle_pair_is_a_run(stack)
+    slanted_plies_come_in_fours(stack, rules.angles)
+  }
+
+  (rules.angles.size == 1 and ply_count > rules.max_run)
+    or (rules.max_run == 1 and ply_count % 2 == 0)  // The two middle plies would be a run.
+    or (rules.angles.all(is_slanted) and ply_count % 4 != 0)
+}
+
 fn best_stack(job: Job, ply_count: Int, method: Method, thinner: [Candidate]) -> Candidate? {
   proved require if method == :every_mix { not job.has_bending() }
+  proved require if method == :nothing_to_try { none_passes(job, ply_count) }
   claim method == :annealing or is_strong_enough(result) or none_passes(job, ply_count)
 
   match method {
+    :nothing_to_try => none
     :every_order => best_of_every_order(job, ply_count)
     :every_mix => best_of_every_mix(job, ply_count)
     :annealing => annealing.best_found(job, ply_count, thinner)

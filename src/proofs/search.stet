@@ -1,4 +1,4 @@
-// Why trying one order of each mix covers every stack, when nothing bends the panel.
+// Why the search can skip some thicknesses, and try one order of each mix when nothing bends it.
 part of search
 
 proof fn half_is_balanced(stack: Stack, families: [Angle]) {
@@ -11,6 +11,51 @@ proof fn half_is_balanced(stack: Stack, families: [Angle]) {
   }
 
   stacks.is_its_half_mirrored(stack)
+}
+
+proof fn middle_pair_is_a_run(stack: Stack) {
+  claim if stack.plies.size % 2 == 0 { not stacks.has_short_runs(stack.plies, 1) }
+
+  below = stack.plies.size / 2
+  prove if stack.plies.size % 2 == 0 { not stacks.changes_within(stack.plies, below - 1, below) }
+}
+
+proof fn slanted_plies_come_in_fours(stack: Stack, permitted: [Angle]) {
+  require every ply in stack.plies { permitted.has(ply) }
+  claim if permitted.all(is_slanted) { stack.plies.size % 4 == 0 }
+
+  if permitted.all(is_slanted) {
+    stacks.middle_is_not_slanted(stack)
+    stacks.is_its_half_mirrored(stack)
+    half = stack.half()
+    prove every angle: Angle {
+      half.count(ply => ply == angle) == half.count(ply => ply == opposite(angle))
+    } by {
+      stacks.has_as_many_opposite(stack, angle)
+      stacks.mirroring_doubles(half, none, angle)
+      stacks.mirroring_doubles(half, none, opposite(angle))
+    }
+
+    slanted_plies_pair_up(half)
+  }
+}
+
+proof fn slanted_plies_pair_up(plies: [Angle]) {
+  require every ply in plies { is_slanted(ply) }
+  require every angle: Angle {
+    plies.count(ply => ply == angle) == plies.count(ply => ply == opposite(angle))
+  }
+
+  decreases plies.size
+  claim plies.size % 2 == 0
+
+  if plies.first() is some(first) {
+    partner = opposite(first)
+    rest = plies.filter(ply => ply != first and ply != partner)
+    prove plies.size
+      == rest.size + plies.count(ply => ply == first) + plies.count(ply => ply == partner)
+    slanted_plies_pair_up(rest)
+  }
 }
 
 proof fn orders_have_same_plies(stack: Stack, half: [Angle], mix: [Share]) {
