@@ -1,9 +1,11 @@
 // These tests run the real main on a simulated machine.
 import server/scenarios { CommandResult, run_command, start_command }
 import ./angles
+import ./laminates { Load }
 import ./materials { Material }
+import ./matrices { Vector }
 import ./reading
-import ./samples { DrawnJob, pull }
+import ./samples { DrawnJob, job_of, pull }
 
 const panel_file: [u8] = embed "../examples/panel.json"
 const panel_report: [u8] = embed "../examples/panel.txt"
@@ -74,6 +76,20 @@ test "all that's printed for a generated job is true in the model" (
       expect result.exit_code == 1 and result.stdout == ""
       reading.expect_true_refusal(job, 10, result.stderr)
     }
+  })
+}
+
+const too_inaccurate = CommandResult {
+  exit_code: 2,
+  stderr: "layup: the loads or the cooling stress are too far above the ply's least strength to solve accurately\n",
+}
+
+test "a huge stress along the fibers can't hide one that's 8 times the strength across them"
+    with scenarios {
+  ply = Material { ..samples.carbon, xt_mpa: 1e12, yt_mpa: 1e-9 }
+  load = Load { ..pull(0.0), forces: Vector { x: 1e10, y: 1e-9 } }
+  with_tool(() => {
+    expect run_command("-", input: job_file(job_of([0], 1, [load], ply), 20)) == too_inaccurate
   })
 }
 
