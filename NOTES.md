@@ -25,4 +25,4 @@
 - If nothing passes, standard output stays empty, and standard error says how close the search came.
 - -90° is the same as 90°, a repeated angle counts once, and an angle has at most four decimal places.
 - An unknown member in the job is refused, so that a misspelled load isn't taken as zero.
-- So that the arithmetic stays accurate, a job is refused if a number is beyond ±1e12, a property that must be positive is under 1e-12, or the ply's stiffnesses are about a billion times apart.
+- So that the arithmetic stays accurate, a job is refused if a number is beyond ±1e12, a property that must be positive is under 1e-12, or the ply's stiffnesses are about a billion times apart. It's also refused if that ratio, times the ratio of a case's stress to the ply's least strength, is over about 1e12. Real plies are near 1e3.

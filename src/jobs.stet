@@ -1,5 +1,6 @@
 // What the designer asks for, and the JSON file in which she writes it.
 import json { Json }
+import ./accuracy
 import ./angles { Angle, Degrees, opposite }
 import ./laminates { Load }
 import ./materials { Material, Signed }
@@ -50,6 +51,12 @@ pub fn parse(source: [u8]) -> Job {
   rules = Rules { angles: permitted_angles(given.angles), max_run: given.max_run }
   cooled = GivenCase { name: "cooling to room temperature", temperature_c: none }
   cases = (given.load_cases + [cooled]).map(case => load_case(given, case))
+  if not cases.all(case => accuracy.can_judge(given.ply, case.load)) {
+    fail InvalidJob {
+      message: "the loads or the cooling stress are too far above the ply's least strength to solve accurately",
+    }
+  }
+
   Job { material: given.ply, rules, cases }
 }
 

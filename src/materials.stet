@@ -32,6 +32,10 @@ fn stiffness_spread(e1: F64, e2: F64, g12: F64, nu12: F64) -> F64 {
   ((e1 + e2) / (1.0 - nu12 * nu12 * e2 / e1) + g12) * (1.0 / e1 + 1.0 / e2 + 1.0 / g12)
 }
 
+pub fn Material.stiffness_spread(self) -> F64 {
+  stiffness_spread(@e1_gpa, @e2_gpa, @g12_gpa, @nu12)
+}
+
 // Returns the matrix Q, which takes a strain in the ply's own axes to a stress in MPa.
 pub fn Material.stiffness(self) -> Matrix {
   scale = 1000.0 / (1.0 - @nu12 * @nu12 * @e2_gpa / @e1_gpa)
