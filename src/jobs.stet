@@ -41,11 +41,27 @@ data GivenCase {
 
 pub data InvalidJob { message: Text }
 
-// The job's cases are the file's, followed by the unloaded panel at room temperature.
 pub fn parse(source: [u8]) -> Job {
   // This is strict, since a misspelled load would otherwise be taken as zero.
   given = json.decode_strict<GivenJob>(source, accepts_non_finite: false) catch e {
     fail InvalidJob { message: "{e}" }
+  }
+
+  job_from(given)
+}
+
+fn job_from(given: GivenJob) -> Job {
+  claim if succeeds {
+    identical(result.material, given.ply) and result.rules.max_run == given.max_run
+  }
+
+  claim if succeeds { permits_just(result.rules.angles, given.angles) }
+
+  // No case is lost or changed, and the only one that's added is cooling to room temperature.
+  claim if succeeds {
+    result.cases.size == given.load_cases.size + 1
+      and (every i, case in given.load_cases { is_as_given(result.cases[i], case, given) })
+      and is_cooling(result.cases[given.load_cases.size].load, given)
   }
 
   rules = Rules { angles: permitted_angles(given.angles), max_run: given.max_run }
@@ -60,7 +76,31 @@ pub fn parse(source: [u8]) -> Job {
   Job { material: given.ply, rules, cases }
 }
 
+spec fn permits_just(permitted: [Angle], given: [GivenAngle]) -> Bool {
+  every angle: Angle {
+    permitted.has(angle)
+      == any degrees in given { degrees == angle or (degrees == -90 and angle == 90) }
+  }
+}
+
+spec fn is_as_given(case: LoadCase, given: GivenCase, job: GivenJob) -> Bool {
+  Load { forces, moments, degrees_above_cure } = case.load
+  case.name == given.name
+    and (forces.x, forces.y, forces.xy) == (given.nx, given.ny, given.nxy)
+    and (moments.x, moments.y, moments.xy) == (given.mx, given.my, given.mxy)
+    and degrees_above_cure
+      == (given.temperature_c else job.room_temperature_c) - job.cure_temperature_c
+}
+
+spec fn is_cooling(load: Load, job: GivenJob) -> Bool {
+  load.forces == Vector {}
+    and load.moments == Vector {}
+    and load.degrees_above_cure == job.room_temperature_c - job.cure_temperature_c
+}
+
 fn permitted_angles(given: [GivenAngle]) -> List<Angle> {
+  claim if succeeds { permits_just(result, given) }
+
   var permitted = List<Angle>()
   for degrees in given {
     permitted.push_unique(if degrees == -90 { 90 } else { degrees })

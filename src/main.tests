@@ -146,6 +146,17 @@ test "a strength of 1e12, which turns a manner of failure off, is accepted under
   expect jobs.parse(job_file(job_of([0], 1, [load], ply), 20)).material == ply
 }
 
+// Each ply carries 187.5 N/mm, so the heavy case takes a run of eleven.
+test "the one heavy case among many decides the stack, wherever it's listed" with scenarios {
+  heavy = each(0, 3, 20, 39)
+  loads = List.filled_by(40, i => pull(if i == heavy { 2000.0 } else { 100.0 }))
+  with_tool(() => {
+    lines = run_command("-", input: job_file(job_of([0, 90], 11, loads), 20)).stdout.lines()
+    expect lines[0] == "Lightest passing stack found: [0/0/0/0/0/(0)]s"
+    expect lines[4].ends_with("in \"case {heavy}\", with a margin of +3.1%.")
+  })
+}
+
 test "a search that finds nothing says how close it came, and proposes no stack" with scenarios {
   with_tool(() => {
     expect run_command("panel.json --max-plies 5") == CommandResult {
