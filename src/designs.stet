@@ -47,6 +47,13 @@ spec fn is_worst(verdict: Verdict, job: Job, stack: Stack, index: Int) -> Bool {
     and (verdict.limit == top or verdict.limit == bottom)
 }
 
+// This is the ply's own verdict, and no ply fails sooner, at either face or in any case.
+pub spec fn fails_first(verdict: Verdict, job: Job, stack: Stack, index: Int) -> Bool {
+  0 <= index < stack.plies.size
+    and is_worst(verdict, job, stack, index)
+    and every other in 0..stack.plies.size { carries(job, stack, other, verdict.limit.load_factor) }
+}
+
 pub spec fn is_true_to(design: Design, job: Job) -> Bool {
   design.verdicts.size == design.stack.plies.size and every index, verdict in design.verdicts {
     verdict.limit.load_factor >= 1.0 and is_worst(verdict, job, design.stack, index)

@@ -2,7 +2,7 @@
 import printf
 import unicode
 import ./angles
-import ./designs { Design, Verdict, cooling_share, is_true_to, judge, passes }
+import ./designs { Design, Verdict, cooling_share, fails_first, is_true_to, judge, passes }
 import ./jobs { Job }
 import ./stacks { Stack }
 
@@ -21,7 +21,7 @@ pub fn describe_design(job: Job, design: Design, ruled_out: Int) -> Text {
   lines: List<Text> = [
     "Lightest passing stack found: {stack.notation()}",
     "{count_plies(stack.plies.size)}, {thickness_mm.to_fixed(3)} mm, {kg_per_m2.to_fixed(3)} kg/m²",
-    if ruled_out == stack.plies.size - 1 { assurance(job, stack) } else { caveat(ruled_out) },
+    if ruled_out == stack.plies.size - 1 { assurance(job, stack) } else { caveat(job, ruled_out) },
     "",
     first_failure(job, design),
     "Cooling alone uses up to {cooling_percent}% of a ply's strength.",
@@ -37,7 +37,7 @@ pub fn describe_closest(job: Job, closest: Stack?, max_plies: Int, ruled_out: In
   proved require every other: Stack { other.plies.size > ruled_out or not passes(job, other) }
 
   var heading = "Found no passing stack of up to {count_plies(max_plies)}."
-  if ruled_out < max_plies { heading.add("\n{caveat(ruled_out)}") }
+  if ruled_out < max_plies { heading.add("\n{caveat(job, ruled_out)}") }
 
   stack = closest else return "{heading}\nNone can be built from these angles with this max_run."
   verdicts = judge(job, stack)
@@ -63,7 +63,9 @@ fn assurance(job: Job, stack: Stack) -> Text {
   "No lighter stack passes."
 }
 
-fn caveat(ruled_out: Int) -> Text {
+fn caveat(job: Job, ruled_out: Int) -> Text {
+  proved require every other: Stack { other.plies.size > ruled_out or not passes(job, other) }
+
   "Above {count_plies(ruled_out)}, not every stack was tried, so one may have been missed."
 }
 
@@ -75,6 +77,8 @@ fn weakest_ply(verdicts: [Verdict]) -> Size {
 }
 
 fn first_failure(job: Job, design: Design) -> Text {
+  proved require is_true_to(design, job)
+
   index = weakest_ply(design.verdicts)
   verdict = design.verdicts[index]
   if not verdict.limit.load_factor.is_finite() { return "No ply carries any load." }
@@ -84,6 +88,8 @@ fn first_failure(job: Job, design: Design) -> Text {
 }
 
 fn describe_failure(job: Job, stack: Stack, index: Size, verdict: Verdict) -> Text {
+  proved require fails_first(verdict, job, stack, index)
+
   case = printf.replace_control_chars(job.cases[verdict.case].name)
   "ply {index + 1} ({angles.text(stack.plies[index])}°), by {verdict.limit.mode.label} in \"{case}\""
 }
