@@ -95,6 +95,8 @@ fn describe_failure(job: Job, stack: Stack, index: Size, verdict: Verdict) -> Te
 }
 
 fn ply_table(job: Job, design: Design) -> Text {
+  proved require is_true_to(design, job)
+
   least = design.verdicts[weakest_ply(design.verdicts)].limit.load_factor
   var rows: List<List<Text>> = [["ply", "angle", "margin", "likely failure", "load case"]]
   for index, verdict in design.verdicts {
@@ -115,18 +117,21 @@ fn ply_table(job: Job, design: Design) -> Text {
 
 // Returns how much the load can grow before the ply fails.
 fn margin(load_factor: F64) -> Text {
-  percent = margin_percent(load_factor)
-  if percent > 9999.0 { ">9999%" } else { "+{percent.to_fixed(1)}%" }
+  proved require load_factor >= 1.0
+
+  tenths = margin_tenths(min(load_factor, 101.0))
+  if tenths > 99_990 { ">9999%" } else { "+{tenths / 10}.{tenths % 10}%" }
 }
 
-fn margin_percent(load_factor: F64) -> F64 {
-  // It's rounded down by at most a tenth, and never up, apart from a float's last digits.
-  claim if 1.0 <= load_factor <= 101.0 {
-    -1e-10 <= (load_factor - 1.0) * 100.0 - result <= 0.1 + 1e-10
-  }
+// It's a whole number of tenths of a percent, so that printing it can't round it again.
+fn margin_tenths(load_factor: F64) -> Int {
+  proved require 1.0 <= load_factor <= 101.0
 
-  ((load_factor - 1.0) * 1000.0).floor() / 10.0
+  // It's rounded down by at most a tenth, and never up, apart from a float's last digits.
+  claim result >= 0 and -1e-9 <= (load_factor - 1.0) * 1000.0 - F64(result) <= 1.0 + 1e-9
+
+  ((load_factor - 1.0) * 1000.0).floor().to_int() else panic("that's at most 100,000")
 }
 
 expect margin(1.0) == "+0.0%" and margin(1.12399) == "+12.3%" and margin(2.5) == "+150.0%"
-expect margin(1e200) == ">9999%"
+expect margin(100.9899) == "+9998.9%" and margin(100.992) == ">9999%" and margin(1e200) == ">9999%"
