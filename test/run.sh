@@ -64,5 +64,9 @@ plies=$(sed -n 's/ plies, .*kg.*//p' out)
 expect_exit 2 "$PROGRAM" missing
 expect_text err 'no such file or folder'
 
+# A report that can't be written isn't a success.
+expect_exit 3 sh -c '"$0" job.json >&-' "$PROGRAM"
+expect_text err 'the output is incomplete'
+
 expect_exit 0 "$PROGRAM" --help
 expect_text out usage
