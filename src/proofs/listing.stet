@@ -39,8 +39,6 @@ proof fn mix_from(half: [Angle], from: [Angle], index: Int) {
   claim mix_of(half, from[index..]) == if count == 0 { rest } else { shares(family, count) + rest }
   claim size_of(mix_of(half, from[index..])) == count * unit(family).size + size_of(rest)
   claim size_of(rest) >= 0
-
-  prove from[index..][1..] == from[index + 1..]
 }
 
 proof fn mix_counts_plies(half: [Angle], from: [Angle]) {

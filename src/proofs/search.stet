@@ -32,8 +32,6 @@ proof fn slanted_plies_come_in_fours(stack: Stack, permitted: [Angle]) {
       half.count(ply => ply == angle) == half.count(ply => ply == opposite(angle))
     } by {
       stacks.has_as_many_opposite(stack, angle)
-      stacks.mirroring_doubles(half, none, angle)
-      stacks.mirroring_doubles(half, none, opposite(angle))
     }
 
     slanted_plies_pair_up(half)
