@@ -6,6 +6,8 @@
 - **Does a panel that's only loaded hot still cool down?** We take it that it does. Every stack also has to survive unloaded at room temperature, and unloaded at each case's temperature.
 - **Does permitting 45° permit -45°?** We don't assume so. A job that lists one without the other is refused.
 - **Does a ply that's loaded exactly to its strength survive?** We take it that it does. Rounding can put its load factor on either side of 1, so one that's short by at most 1e-13 counts as 1.
+- **May a case, or the room, be hotter than the cure?** We accept it, with the same ply properties, and the report still calls its thermal stress "cooling". Real resin softens there, so it could be refused instead.
+- **Must load cases have different names?** We accept repeated and empty names, and then the report doesn't show which case is meant. They could be refused, or numbered.
 
 ## Rules that must always hold
 1. A proposed stack is exactly symmetric about its middle.

@@ -27,7 +27,7 @@ ply  angle   margin  likely failure  load case
 
 The stack is written from the top face to the middle, and then mirrored. A ply in parentheses is the middle one, and isn't repeated. A margin is how much a case's loads can grow, with the cooling stress unchanged, before that ply fails.
 
-The search gives up after 200 plies, or after `--max-plies N`. A job of `-` is read from standard input. The exit code is 0 if a stack passes, 1 if none was found, 2 for bad input and 3 if the output was lost.
+The search gives up after 200 plies, or after `--max-plies N`. A job of `-` is read from standard input. The exit code is 0 if a stack passes, 1 if none was found, 2 for bad input and 3 if the report couldn't be written. A closed pipe ends it with 141, as it does other commands.
 
 ## The job file
 Start from [examples/panel.json](examples/panel.json).
@@ -42,25 +42,27 @@ Start from [examples/panel.json](examples/panel.json).
 | `load_cases` | Each has a `name`, and any of `nx`, `ny`, `nxy` in N/mm, `mx`, `my`, `mxy` in N·mm/mm, and `temperature_c`. A missing load is 0, and a missing temperature is the room's. Tension is positive, and a positive moment stretches ply 1. |
 
 ## The search
-It tries one ply, then two, and so on, and prints the strongest stack that it finds at the first thickness that passes. While there are few enough stacks, it covers them all. With 0, ±45 and 90, that's up to 19 plies if a case has a moment, and over 200 if none does. Beyond that it uses simulated annealing, and says that it may have missed a lighter stack. The same job always gives the same answer.
+It tries one ply, then two, and so on, and prints the strongest stack that it finds at the first thickness that passes. While there are few enough ways to choose the angles, it covers every stack. With 0, ±45 and 90, that's up to 19 plies if a case has a moment, and over 200 if none does. Beyond that it uses simulated annealing, and says that it may have missed a lighter stack. The same job always gives the same answer.
 
 Common jobs take from milliseconds to a few seconds. Permitting every whole degree, or needing hundreds of plies, can take a minute or more.
 
 ## What's proved, and what's tested
-A ply's *load factor* is how many times a case's load it can carry. Here a stack *passes* if it keeps the rules on its order and angles, and the computed load factor is at least 1 at both faces of every ply, in every load case, with the cooling stress included.
+A ply's *load factor* is how many times a case's load it can carry. Here a stack *passes* if it keeps the rules on its order and angles, and the computed load factor is at least 1 at both faces of every ply, in every load case, with the cooling stress included. A factor that's short of 1 by at most 1e-13 counts as 1.
 
 **Proved, for every job:**
-- Every stack that the program builds is exactly symmetric, has equal numbers of plies at opposite slanted angles, uses only permitted angles, and has no run over the limit, even across the middle. No stack that keeps those rules is refused as breaking them.
+- The search is given just the ply, angles, run limit and load cases that were decoded from the file, and one more case for cooling to room temperature.
+- Every stack that's proposed is exactly symmetric, has equal numbers of plies at opposite slanted angles, uses only permitted angles, and has no run over the limit, even across the middle. No stack that keeps those rules is refused as breaking them.
 - When the report says "No lighter stack passes", none does, in any order of any permitted angles. When it says "Above N plies, not every stack was tried", none of up to N plies passes. With no bending, the search tries just one order of each mix of plies, and that one passes if any does.
 - The load factor that's worked out for a ply is its least, over both faces and all the cases. The load case and the manner of failure that go with it are the ones computed for that least factor.
+- No ply has a lower load factor than the one that "First to fail" names. That also goes for the ply that's named when nothing passes.
 - A ply whose computed cooling stress alone meets the failure criterion never passes.
-- A margin of up to 9999% is rounded down, by at most 0.1%, apart from a float's last digits.
+- A margin of up to 9999% is rounded down to a whole tenth of a percent, apart from a float's last digits.
 
 **Checked on every run, by a check that's proved:** a stack is proposed only if it passes. That check accepts every stack that passes, and no other.
 
-**Where the proofs stop:** they're about the load factors as they're computed in floating point, and don't show that those are right. They start from the job once it's been read, and end before numbers are put into text. They cover runs that finish, and don't rule out a crash or a long wait.
+**Where the proofs stop:** they're about the load factors as they're computed in floating point, and don't show that those are right. They start once the JSON has been decoded, and end before numbers are put into text. They cover runs that finish, and don't rule out a crash or a long wait.
 
 **Only tested:**
-- The mechanics: the stiffness matrices, the cooling stress, the load factor that a stress gives, and the name of the manner of failure. They're compared with textbook values, and with a separate model on generated stacks, loads and plies. The plies are variations on two kinds of carbon, on glass, and on one that's stronger across its fibers than along them.
-- That the search does find a stack, that it's the strongest of its weight, and that the search only admits to missing stacks when it has to. Generated jobs with up to three load cases are compared with trying every stack of up to 12 plies in the model. Annealing promises no best answer, and is compared with trying every order on a few fixed jobs.
-- Reading the job, which includes adding the case for cooling to room temperature, and printing the report. Generated jobs are run through the command, and the printed stack, weight, margins, cases and manners of failure are read back and held to the model. So is the message when nothing passes.
+- The mechanics: the stiffness matrices, the cooling stress, the load factor that a stress gives, and the name of the manner of failure. They're compared with textbook values, and with a separate model on generated stacks, loads and plies. The plies are variations on two kinds of carbon, on glass, and on one that's stronger across its fibers than along them. Plies of extreme proportions are only tested alone, against the exact answer.
+- That the search does find a stack, that it's the strongest of its weight, and that a thickness with no stacks isn't annealed. Generated jobs with up to three load cases are compared with trying every stack of up to 12 plies in the model. Annealing promises no best answer, and is compared with trying every order on a few fixed jobs.
+- Decoding the JSON, which jobs are refused, and printing the report, including the table's `<- first` marks. Generated jobs are run through the command, and the printed stack, weight, margins, cases and manners of failure are read back and held to the model. So is the message when nothing passes.

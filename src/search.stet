@@ -42,6 +42,8 @@ pub fn choose(job: Job, max_plies: Int) -> Outcome {
     method = method_for(job, ply_count)
     best = best_stack(job, ply_count, method, recent)
     if best is some(found) and found.load_factor >= 1.0 {
+      // Ranking skips the inner faces, and rounding can make one of those fail by a last digit.
+      // Then this thickness is neither proposed nor ruled out.
       if approve(job, found.stack) is some(design) {
         return Outcome { finding: :passing(design), ruled_out }
       }
