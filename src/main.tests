@@ -1,5 +1,4 @@
 // These tests run the real main on a simulated machine.
-import arrays
 import server/scenarios { CommandResult, run_command, start_command }
 import ./angles
 import ./designs
@@ -107,7 +106,8 @@ test "a lone ply of any proportions is judged accurately, or its job is refused"
   softenings: [Softening; 2],
   levels: [Sevenths; 3],
 ) {
-  [along, across, shear] = arrays.map(strengths, exponent => 10.0.powi(exponent))
+  mpa = strengths.map(exponent => 10.0.powi(exponent))
+  (along, across, shear) = (mpa[0], mpa[1], mpa[2])
   ply = Material {
     ..samples.carbon,
     e2_gpa: 10.0 * 0.1.powi(softenings[0]),
