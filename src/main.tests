@@ -15,10 +15,14 @@ fn with_tool(scene: fn()) {
   scenarios.run(main, autostart: false, files: [("panel.json", panel_file.utf8_lossy())], scene)
 }
 
-// Returns a job for the example's ply, with these settings and one load case.
-fn job_with(settings: Str, case: Str) -> Text {
+// Returns a job for the example's ply, with these settings and load cases.
+fn job_with(settings: Str, cases: Str) -> Text {
   (ply, _) = panel_file.utf8_lossy().cut_text(`"angles"`)
-  ply + settings + `, "load_cases": [` + case + "]}"
+  ply + settings + `, "load_cases": [` + cases + "]}"
+}
+
+fn refusal(message: Str) -> CommandResult {
+  CommandResult { exit_code: 2, stderr: "layup: {message}\n" }
 }
 
 test "the example prints its stack, and each ply's margin" with scenarios {
@@ -180,6 +184,29 @@ test "a panel that's only used hot has to survive cooling to room temperature" w
     expect result.exit_code == 1 and result.stdout == ""
     expect result.stderr.contains("breaks from cooling alone, such as [45/-45]s")
     expect result.stderr.contains(`by matrix tension in "cooling to room temperature"`)
+  })
+}
+
+test "a case that's hotter than the cure is refused, such as one in kelvin" with scenarios {
+  job = job_with(
+    `"angles": [0, 45, -45, 90], "max_run": 3, "cure_temperature_c": 120`,
+    `{"name": "taxi", "nx": 100, "temperature_c": 120}, `
+      + `{"name": "cruise", "nx": 300, "ny": 100, "temperature_c": 293}`,
+  )
+  with_tool(() => {
+    expect run_command("-", input: job)
+      == refusal(`"load_cases[1].temperature_c": is above the cure temperature`)
+  })
+}
+
+test "a cure below the room's default temperature is refused" with scenarios {
+  job = job_with(
+    `"angles": [0, 45, -45, 90], "max_run": 3, "cure_temperature_c": 15`,
+    `{"name": "cruise", "nx": 300, "temperature_c": 10}`,
+  )
+  with_tool(() => {
+    expect run_command("-", input: job)
+      == refusal(`"room_temperature_c": is above the cure temperature`)
   })
 }
 
