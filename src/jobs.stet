@@ -115,6 +115,10 @@ fn permitted_angles(given: [GivenAngle]) -> List<Angle> {
 }
 
 fn load_case(job: GivenJob, case: GivenCase) -> LoadCase {
+  // A temperature that no Load can hold is refused before it gets here.
+  proved require (case.temperature_c else job.room_temperature_c) <= job.cure_temperature_c
+  claim never panics
+
   load = Load {
     forces: Vector { x: case.nx, y: case.ny, xy: case.nxy },
     moments: Vector { x: case.mx, y: case.my, xy: case.mxy },

@@ -7,8 +7,11 @@ import ./materials { Material }
 import ./matrices { Matrix, Vector }
 import ./stacks { Stack, has_same_plies }
 
+// Resin is soft above the temperature that it was cured at, and none of this applies to it there.
+pub type DegreesAboveCure = F64 where it <= 0.0
+
 // Forces are in N per mm of edge, and moments in N·mm per mm. A positive moment stretches the top.
-pub data Load { forces: Vector, moments: Vector, degrees_above_cure: F64 }
+pub data Load { forces: Vector, moments: Vector, degrees_above_cure: DegreesAboveCure }
 
 pub type Laminate {
   membrane: Membrane,
