@@ -1,7 +1,6 @@
 # Notes
 
 ## Open questions about the spec
-- **May a case, or the room, be hotter than the cure?** We accept it, with the same ply properties, and the report still calls its thermal stress "cooling". Real resin softens there, so it could be refused instead.
 - **Must load cases have different names?** We accept repeated and empty names, and then the report doesn't show which case is meant. They could be refused, or numbered.
 
 ## Rules that must always hold
@@ -12,6 +11,7 @@
 5. Every ply survives every load case, including cooling stress.
 6. A printed margin is never more than the ply really has.
 7. I'm told that nothing lighter passes only if that's so.
+8. No stack is ever judged at a temperature above its cure.
 
 ## Other rules that a user would notice
 - Hashin-Rotem decides whether a ply survives, and the first crack is failure.
@@ -28,5 +28,6 @@
 - The warning that a stack may have been missed is sometimes needless.
 - A load as small as 1e-170 may print as "no load".
 - -90° is the same as 90°, a repeated angle counts once, and an angle has at most four decimal places.
+- A job that's hotter than its cure is refused by naming the room if that's too hot, and otherwise the first such case.
 - An unknown member in the job is refused, so that a misspelled load isn't taken as zero.
 - So that the arithmetic stays accurate, a job is refused if a number is beyond ±1e12, a property that must be positive is under 1e-12, or the ply's stiffnesses are about a billion times apart. It's also refused if that ratio, times the ratio of a case's stress to the ply's least strength, is over about 1e12. Real plies are near 1e3.

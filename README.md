@@ -37,8 +37,8 @@ Start from [examples/panel.json](examples/panel.json).
 | `ply` | One cured ply, with the units in the names. Direction 1 is along the fibers. `xt` and `xc` are the strengths along them in tension and compression, `yt` and `yc` across them, and `s` in shear. All five are positive. |
 | `angles` | The permitted angles, from -90 to 90 degrees, counterclockwise from x. List each slanted one with its opposite. |
 | `max_run` | The most plies of one angle in a row. |
-| `cure_temperature_c` | The temperature at which the panel is free of stress. |
-| `room_temperature_c` | What it cools to afterward. It's 20 if left out. |
+| `cure_temperature_c` | The temperature at which the panel is free of stress. Neither the room nor any case may be hotter, since the resin would be soft. If the panel is post-cured hotter, give that temperature as its cure. |
+| `room_temperature_c` | What it cools to afterward. It's 20 if left out, so a cure below 20 needs it. |
 | `load_cases` | Each has a `name`, and any of `nx`, `ny`, `nxy` in N/mm, `mx`, `my`, `mxy` in N·mm/mm, and `temperature_c`. A missing load is 0, and a missing temperature is the room's. Tension is positive, and a positive moment stretches ply 1. |
 
 ## The search
@@ -51,6 +51,7 @@ A ply's *load factor* is how many times a case's load it can carry. Here a stack
 
 **Proved, for every job:**
 - The search is given just the ply, angles, run limit and load cases that were decoded from the file, and one more case for cooling to room temperature.
+- No stack is judged at a temperature above its cure. A job is refused for its temperatures if the room or a case is hotter than the cure, and only then.
 - Every stack that's proposed is exactly symmetric, has equal numbers of plies at opposite slanted angles, uses only permitted angles, and has no run over the limit, even across the middle. No stack that keeps those rules is refused as breaking them.
 - When the report says "No lighter stack passes", none does, in any order of any permitted angles. When it says "Above N plies, not every stack was tried", none of up to N plies passes. With no bending, the search tries just one order of each mix of plies, and that one passes if any does.
 - The load factor that's worked out for a ply is its least, over both faces and all the cases. The load case and the manner of failure that go with it are the ones computed for that least factor.

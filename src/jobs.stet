@@ -64,6 +64,7 @@ fn job_from(given: GivenJob) -> Job {
       and is_cooling(result.cases[given.load_cases.size].load, given)
   }
 
+  check_temperatures(given)
   rules = Rules { angles: permitted_angles(given.angles), max_run: given.max_run }
   cooled = GivenCase { name: "cooling to room temperature", temperature_c: none }
   cases = (given.load_cases + [cooled]).map(case => load_case(given, case))
@@ -98,6 +99,29 @@ spec fn is_cooling(load: Load, job: GivenJob) -> Bool {
     and load.degrees_above_cure == job.room_temperature_c - job.cure_temperature_c
 }
 
+fn check_temperatures(job: GivenJob) {
+  claim succeeds
+    == (job.room_temperature_c <= job.cure_temperature_c and every case in job.load_cases {
+      if case.temperature_c is some(celsius) { celsius <= job.cure_temperature_c }
+    })
+
+  problem = "is above the cure temperature"
+  if job.room_temperature_c > job.cure_temperature_c {
+    fail invalid_member("room_temperature_c", problem)
+  }
+
+  for index, case in job.load_cases {
+    if case.temperature_c is some(celsius) and celsius > job.cure_temperature_c {
+      fail invalid_member("load_cases[{index}].temperature_c", problem)
+    }
+  }
+}
+
+// This has the same form as the JSON decoder's messages.
+fn invalid_member(member: Str, problem: Str) -> InvalidJob {
+  InvalidJob { message: "\"{member}\": {problem}" }
+}
+
 fn permitted_angles(given: [GivenAngle]) -> List<Angle> {
   claim if succeeds { permits_just(result, given) }
 
@@ -108,7 +132,7 @@ fn permitted_angles(given: [GivenAngle]) -> List<Angle> {
 
   if permitted.first_where(angle => not permitted.has(opposite(angle))) is some(lone) {
     missing = angles.text(opposite(lone))
-    fail InvalidJob { message: "\"angles\": {angles.text(lone)} needs {missing} to balance it" }
+    fail invalid_member("angles", "{angles.text(lone)} needs {missing} to balance it")
   }
 
   permitted

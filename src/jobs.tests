@@ -45,6 +45,37 @@ test "a misspelled load, a missing temperature or a NaN is refused" {
   expect complaint("-400", `"NaN"`).contains("nx")
 }
 
+fn complaint_about(job: GivenJob) -> Text {
+  _ = job_from(job) catch e { return e.message }
+  "accepted"
+}
+
+test "the room is named if it's above the cure, and otherwise the first case that is" {
+  cure = each(-40.0, 0.0, 120.0)
+  (under, over) = (cure - 1e-13, cure + 1e-13)
+  (room, first, second, wrong) = each(
+    (cure, cure, cure, ""),
+    (under, under, -273.15, ""),
+    (over, under, cure, "room_temperature_c"),
+    (over, over, over, "room_temperature_c"),
+    (cure, over, 1e12, "load_cases[1].temperature_c"),
+    (under, cure, over, "load_cases[2].temperature_c"),
+  )
+  job = GivenJob {
+    ..json.decode<GivenJob>(example_file),
+    cure_temperature_c: cure,
+    room_temperature_c: room,
+    load_cases: [
+      GivenCase { name: "at room temperature", temperature_c: none },
+      GivenCase { name: "first", temperature_c: first },
+      GivenCase { name: "second", temperature_c: second },
+    ],
+  }
+
+  expect complaint_about(job)
+    == if wrong == "" { "accepted" } else { "\"{wrong}\": is above the cure temperature" }
+}
+
 test "a damaged file is read or refused, with no panic" (position: u16, new_byte: u8?) {
   var source = copy example_file
   index = Int(position) % source.size
