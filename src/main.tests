@@ -210,6 +210,25 @@ test "a cure below the room's default temperature is refused" with scenarios {
   })
 }
 
+// Returns a job with a load case of each of these names, which are written as in JSON.
+fn job_named(names: [Str]) -> Text {
+  cases = names.map(name => `{"nx": 300, "name": "` + name + `"}`)
+  job_with(`"angles": [0, 45, -45, 90], "max_run": 3, "cure_temperature_c": 120`, cases.join(", "))
+}
+
+test "the first name that doesn't pick out one case is refused" with scenarios {
+  with_tool(() => {
+    expect run_command("-", input: job_named(["gust", "taxi", "gust ", ""]))
+      == refusal(`"load_cases[2].name": is the same as an earlier case's`)
+    expect run_command("-", input: job_named([" "])) == refusal(`"load_cases[0].name": is empty`)
+    expect run_command("-", input: job_named(["cooling to room temperature"])) == refusal(
+      `"load_cases[0].name": is "cooling to room temperature", which the report already uses`
+    )
+    expect run_command("-", input: job_named(["gust", `gust\u0001`, `gust\u0002`]))
+      == refusal(`"load_cases[1].name": has a control character`)
+  })
+}
+
 test "rules that allow no stack are blamed" with scenarios {
   job = job_with(`"angles": [45, -45], "max_run": 1, "cure_temperature_c": 20`, `{"name": "a"}`)
   with_tool(() => {
