@@ -9,7 +9,20 @@ import ./stacks { Stack }
 // Plies whose load factors differ by less than this share fail together.
 const rounding_noise = 1e-9
 
+// Every name is printed unchanged. The spaces around it can't be seen in the table, and what's left
+// isn't empty, and belongs to just one case.
+spec fn names_tell_cases_apart(job: Job) -> Bool {
+  every index, case in job.cases {
+    printf.replace_control_chars(case.name) == case.name
+      and unicode.trim(case.name) != ""
+      and every other in 0..index {
+        unicode.trim(job.cases[other].name) != unicode.trim(case.name)
+      }
+  }
+}
+
 pub fn describe_design(job: Job, design: Design, ruled_out: Int) -> Text {
+  proved require names_tell_cases_apart(job)
   proved require passes(job, design.stack) and is_true_to(design, job)
   proved require every other: Stack { other.plies.size > ruled_out or not passes(job, other) }
 
@@ -34,6 +47,7 @@ pub fn describe_design(job: Job, design: Design, ruled_out: Int) -> Text {
 
 // Says what was wrong with the strongest stack, so that the designer knows what to change.
 pub fn describe_closest(job: Job, closest: Stack?, max_plies: Int, ruled_out: Int) -> Text {
+  proved require names_tell_cases_apart(job)
   proved require every other: Stack { other.plies.size > ruled_out or not passes(job, other) }
 
   var heading = "Found no passing stack of up to {count_plies(max_plies)}."
