@@ -1,7 +1,7 @@
 # Notes
 
 ## Open questions about the spec
-- **Must load cases have different names?** We accept repeated and empty names, and then the report doesn't show which case is meant. They could be refused, or numbered.
+- **Should names that only look alike be refused?** We accept them, since names are compared exactly. So "gust" differs from "gust" with a zero-width space in it, or with a Cyrillic letter, though a terminal may draw them the same. A name that's just a zero-width space is accepted too.
 
 ## Rules that must always hold
 1. A proposed stack is exactly symmetric about its middle.
@@ -12,6 +12,7 @@
 6. A printed margin is never more than the ply really has.
 7. I'm told that nothing lighter passes only if that's so.
 8. No stack is ever judged at a temperature above its cure.
+9. A name in the report picks out exactly one load case.
 
 ## Other rules that a user would notice
 - Hashin-Rotem decides whether a ply survives, and the first crack is failure.
@@ -29,5 +30,7 @@
 - A load as small as 1e-170 may print as "no load".
 - -90° is the same as 90°, a repeated angle counts once, and an angle has at most four decimal places.
 - A job that's hotter than its cure is refused by naming the room if that's too hot, and otherwise the first such case.
+- A job with bad names is refused by naming the first such case. Any Unicode space at either end of a name is ignored in comparing it, but is still printed.
+- A tab or a line break is a control character, even at the end of a name. So are text direction marks, and anything else that the report would have to replace with U+FFFD.
 - An unknown member in the job is refused, so that a misspelled load isn't taken as zero.
 - So that the arithmetic stays accurate, a job is refused if a number is beyond ±1e12, a property that must be positive is under 1e-12, or the ply's stiffnesses are about a billion times apart. It's also refused if that ratio, times the ratio of a case's stress to the ply's least strength, is over about 1e12. Real plies are near 1e3.

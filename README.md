@@ -41,6 +41,8 @@ Start from [examples/panel.json](examples/panel.json).
 | `room_temperature_c` | What it cools to afterward. It's 20 if left out, so a cure below 20 needs it. |
 | `load_cases` | Each has a `name`, and any of `nx`, `ny`, `nxy` in N/mm, `mx`, `my`, `mxy` in N·mm/mm, and `temperature_c`. A missing load is 0, and a missing temperature is the room's. Tension is positive, and a positive moment stretches ply 1. |
 
+A name has to pick out one case. Ignoring spaces at either end, it can't be empty, the same as another case's, or "cooling to room temperature", which the report already uses. It can't have a control character either. Otherwise names are compared exactly, so "Gust" and "gust" differ.
+
 ## The search
 It tries one ply, then two, and so on, and prints the strongest stack that it finds at the first thickness that passes. While there are few enough ways to choose the angles, it covers every stack. With 0, ±45 and 90, that's up to 19 plies if a case has a moment, and over 200 if none does. Beyond that it uses simulated annealing, and says that it may have missed a lighter stack. The same job always gives the same answer.
 
@@ -52,6 +54,7 @@ A ply's *load factor* is how many times a case's load it can carry. Here a stack
 **Proved, for every job:**
 - The search is given just the ply, angles, run limit and load cases that were decoded from the file, and one more case for cooling to room temperature.
 - No stack is judged at a temperature above its cure. A job is refused for its temperatures if the room or a case is hotter than the cure, and only then.
+- In a job that's reported on, no two cases have the same name, counting the cooling case and ignoring spaces at either end. No name is empty or has a control character. A job is refused for its names only if they break that rule.
 - Every stack that's proposed is exactly symmetric, has equal numbers of plies at opposite slanted angles, uses only permitted angles, and has no run over the limit, even across the middle. No stack that keeps those rules is refused as breaking them.
 - When the report says "No lighter stack passes", none does, in any order of any permitted angles. When it says "Above N plies, not every stack was tried", none of up to N plies passes. With no bending, the search tries just one order of each mix of plies, and that one passes if any does.
 - The load factor that's worked out for a ply is its least, over both faces and all the cases. The load case and the manner of failure that go with it are the ones computed for that least factor.

@@ -1,5 +1,6 @@
 // What the designer asks for, and the JSON file in which she writes it.
 import json { Json }
+import unicode
 import ./accuracy
 import ./angles { Angle, Degrees, opposite }
 import ./laminates { Load }
@@ -13,6 +14,18 @@ pub data Job { material: Material, rules: Rules, cases: LoadCases }
 
 // Returns whether the order of the plies can affect their stresses.
 pub fn Job.has_bending(self) -> Bool { @cases.any(case => case.load.moments != Vector {}) }
+
+// No name has a character that the report would replace. The spaces around a name can't be seen in
+// the table, and without them it isn't empty, and belongs to just one case.
+pub spec fn names_tell_cases_apart(job: Job) -> Bool {
+  every index, case in job.cases {
+    (every c in case.name.chars.remaining() { not c.is_unsafe_to_print() })
+      and unicode.trim(case.name) != ""
+      and every other in 0..index {
+        unicode.trim(job.cases[other].name) != unicode.trim(case.name)
+      }
+  }
+}
 
 type Celsius = F64 where -273.15 <= it <= 1e12, "must be from -273.15 to 1e12"
 type GivenAngle = Degrees where -90 <= it <= 90, "must be from -90 to 90"
@@ -39,9 +52,13 @@ data GivenCase {
   temperature_c: Celsius?,
 }
 
+const cooling_name = "cooling to room temperature"
+
 pub data InvalidJob { message: Text }
 
 pub fn parse(source: [u8]) -> Job {
+  claim if succeeds { names_tell_cases_apart(result) }
+
   // This is strict, since a misspelled load would otherwise be taken as zero.
   given = json.decode_strict<GivenJob>(source, accepts_non_finite: false) catch e {
     fail InvalidJob { message: "{e}" }
@@ -56,6 +73,7 @@ fn job_from(given: GivenJob) -> Job {
   }
 
   claim if succeeds { permits_just(result.rules.angles, given.angles) }
+  claim if succeeds { names_tell_cases_apart(result) }
 
   // No case is lost or changed, and the only one that's added is cooling to room temperature.
   claim if succeeds {
@@ -65,8 +83,9 @@ fn job_from(given: GivenJob) -> Job {
   }
 
   check_temperatures(given)
+  check_names(given.load_cases)
   rules = Rules { angles: permitted_angles(given.angles), max_run: given.max_run }
-  cooled = GivenCase { name: "cooling to room temperature", temperature_c: none }
+  cooled = GivenCase { name: cooling_name, temperature_c: none }
   cases = (given.load_cases + [cooled]).map(case => load_case(given, case))
   if not cases.all(case => accuracy.can_judge(given.ply, case.load)) {
     fail InvalidJob {
@@ -115,6 +134,46 @@ fn check_temperatures(job: GivenJob) {
       fail invalid_member("load_cases[{index}].temperature_c", problem)
     }
   }
+}
+
+fn check_names(cases: [GivenCase]) {
+  claim succeeds == every index, case in cases { is_fit_name(case.name, cases[..index]) }
+
+  var earlier = Set<Text>()
+  for index, case in cases {
+    invariant every name: Text {
+      earlier.has(name) == any other in cases[..index] { unicode.trim(other.name) == name }
+    }
+
+    if name_problem(case.name, earlier) is some(problem) {
+      fail invalid_member("load_cases[{index}].name", problem)
+    }
+
+    earlier.add(unicode.trim(case.name))
+  }
+}
+
+spec fn is_fit_name(name: Str, earlier: [GivenCase]) -> Bool {
+  not name.chars.remaining().any(c => c.is_unsafe_to_print())
+    and unicode.trim(name) != ""
+    and unicode.trim(name) != cooling_name
+    and every case in earlier { unicode.trim(case.name) != unicode.trim(name) }
+}
+
+// The earlier names are already trimmed.
+fn name_problem(name: Str, earlier: Set<Text>) -> Text? {
+  // This comes before trimming, which would hide a tab or a line break at either end. It includes
+  // direction marks, since the report prints those alike too.
+  if name.chars.any(c => c.is_unsafe_to_print()) { return "has a control character" }
+
+  trimmed = unicode.trim(name)
+  if trimmed == "" { return "is empty" }
+  if trimmed == cooling_name {
+    return "is \"{cooling_name}\", which the report already uses"
+  }
+
+  if earlier.has(trimmed) { return "is the same as an earlier case's" }
+  none
 }
 
 // This has the same form as the JSON decoder's messages.

@@ -76,6 +76,35 @@ test "the room is named if it's above the cure, and otherwise the first case tha
     == if wrong == "" { "accepted" } else { "\"{wrong}\": is above the cure temperature" }
 }
 
+fn complaint_about_names(names: [Str]) -> Text {
+  load_cases = names.map(name => GivenCase { name, temperature_c: none })
+  complaint_about(GivenJob { ..json.decode<GivenJob>(example_file), load_cases })
+}
+
+test "spaces of any kind at either end don't make a name different" {
+  (before, after) = (each("", " ", "\u{3000}"), each("", "  ", "\u{a0}"))
+  padded = ["", "gust", "cooling to room temperature"].map(name => "{before}{name}{after}")
+  expect complaint_about_names(["gust", padded[0]]) == `"load_cases[1].name": is empty`
+
+  repeated = `"load_cases[2].name": is the same as an earlier case's`
+  expect complaint_about_names(["gust", "taxi", padded[1]]) == repeated
+  expect complaint_about_names([padded[1], "taxi", "gust"]) == repeated
+  expect complaint_about_names(["gust", padded[2]])
+    == `"load_cases[1].name": is "cooling to room temperature", which the report already uses`
+}
+
+test "a control character or a direction mark is refused, even at the end of a name" {
+  control = each("\u{0}", "\t", "\n", "\u{7f}", "\u{85}", "\u{2028}", "\u{200e}", "\u{202e}")
+  name = each("{control}gust", "gu{control}st", "gust{control}", Text(control))
+  expect complaint_about_names(["taxi", name]) == `"load_cases[1].name": has a control character`
+}
+
+test "names are otherwise compared exactly" {
+  expect complaint_about_names(["gust", "Gust", "gust 1", "gust  1", "gust1"]) == "accepted"
+  expect complaint_about_names(["\u{e9}", "e\u{301}", "突風", "\u{fffd}"]) == "accepted"
+  expect complaint_about_names(["Cooling to room temperature", "cooling"]) == "accepted"
+}
+
 test "a damaged file is read or refused, with no panic" (position: u16, new_byte: u8?) {
   var source = copy example_file
   index = Int(position) % source.size

@@ -229,6 +229,39 @@ test "the first name that doesn't pick out one case is refused" with scenarios {
   })
 }
 
+test "names that differ only in case are accepted, as are temperatures equal to the cure"
+    with scenarios {
+  job = job_with(
+    `"angles": [0, 45, -45, 90], "max_run": 3, "cure_temperature_c": 120, "room_temperature_c": 120`,
+    `{"name": "Gust", "nx": 300, "temperature_c": 120}, {"name": "gust", "ny": 100}`,
+  )
+  report = """
+    Lightest passing stack found: [0/0/(90)]s
+    5 plies, 0.625 mm, 1.000 kg/m²
+    No lighter stack passes.
+
+    First to fail: ply 1 (0°), by matrix tension in "gust", with a margin of +32.0%.
+    Cooling alone uses up to 0% of a ply's strength.
+
+    ply  angle  margin  likely failure  load case
+      1      0  +32.0%  matrix tension  gust       <- first
+      2      0  +32.0%  matrix tension  gust       <- first
+      3     90  +40.7%  matrix tension  Gust
+      4      0  +32.0%  matrix tension  gust       <- first
+      5      0  +32.0%  matrix tension  gust       <- first
+
+    """
+  with_tool(() => {
+    expect run_command("-", input: job) == CommandResult { stdout: report }
+  })
+}
+
+test "a name is printed with the spaces around it" with scenarios {
+  with_tool(() => {
+    expect run_command("-", input: job_named([" gust "])).stdout.contains(`in " gust ", with`)
+  })
+}
+
 test "rules that allow no stack are blamed" with scenarios {
   job = job_with(`"angles": [45, -45], "max_run": 1, "cure_temperature_c": 20`, `{"name": "a"}`)
   with_tool(() => {
@@ -290,8 +323,7 @@ test "with no load, there's no margin to print" with scenarios {
 test "a case's name can't send control characters to the terminal" with scenarios {
   job = panel_file.utf8_lossy().replace("cruise", `\u001b[2J`)
   with_tool(() => {
-    result = run_command("-", input: job)
-    expect result.exit_code == 0 and not result.stdout.bytes.has(27)
+    expect run_command("-", input: job) == refusal(`"load_cases[0].name": has a control character`)
   })
 }
 

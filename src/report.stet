@@ -3,23 +3,11 @@ import printf
 import unicode
 import ./angles
 import ./designs { Design, Verdict, cooling_share, fails_first, is_true_to, judge, passes }
-import ./jobs { Job }
+import ./jobs { Job, names_tell_cases_apart }
 import ./stacks { Stack }
 
 // Plies whose load factors differ by less than this share fail together.
 const rounding_noise = 1e-9
-
-// Every name is printed unchanged. The spaces around it can't be seen in the table, and what's left
-// isn't empty, and belongs to just one case.
-spec fn names_tell_cases_apart(job: Job) -> Bool {
-  every index, case in job.cases {
-    printf.replace_control_chars(case.name) == case.name
-      and unicode.trim(case.name) != ""
-      and every other in 0..index {
-        unicode.trim(job.cases[other].name) != unicode.trim(case.name)
-      }
-  }
-}
 
 pub fn describe_design(job: Job, design: Design, ruled_out: Int) -> Text {
   proved require names_tell_cases_apart(job)
