@@ -262,6 +262,23 @@ test "a name is printed with the spaces around it" with scenarios {
   })
 }
 
+test "slanted angles with under four plies don't blame max_run, unless it's 1" with scenarios {
+  (max_run, advice) = each(
+    (3, "These angles need at least 4 plies."),
+    (1, "None can be built from these angles with this max_run."),
+  )
+  job = job_with(
+    `"angles": [45, -45], "cure_temperature_c": 120, "max_run": ` + "{max_run}",
+    `{"name": "shear", "nxy": 50}`,
+  )
+  with_tool(() => {
+    expect run_command("- --max-plies 3", input: job) == CommandResult {
+      exit_code: 1,
+      stderr: "Found no passing stack of up to 3 plies.\n{advice}\n",
+    }
+  })
+}
+
 test "rules that allow no stack are blamed" with scenarios {
   job = job_with(`"angles": [45, -45], "max_run": 1, "cure_temperature_c": 20`, `{"name": "a"}`)
   with_tool(() => {
