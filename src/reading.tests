@@ -2,6 +2,7 @@
 import ./angles { Angle, Degrees }
 import ./jobs { Job }
 import ./model { Face }
+import ./stacks { Rules }
 
 // The model rounds differently from the real code.
 const slack = 1e-8
@@ -131,11 +132,11 @@ fn expect_row(job: Job, plies: [Angle], faces: [Face], index: Int, row: Str) {
 // Checks what's said when every stack of up to `max_plies` was tried, and none passed.
 pub fn expect_true_refusal(job: Job, max_plies: Int, message: Str) {
   [heading, detail] = message.lines() else panic("{message} isn't two lines")
-  expect heading == "Found no passing stack of up to {max_plies} plies."
+  expect heading == "Found no passing stack of up to {max_plies.with_noun("ply", "plies")}."
 
   factors = List.filled_by(max_plies, i => model.best_factor(job, i + 1))
   best = factors.filter_map(factor => factor).max() else {
-    expect detail == "None can be built from these angles with this max_run."
+    expect_helpful_advice(job, detail)
     return
   }
 
@@ -150,4 +151,24 @@ pub fn expect_true_refusal(job: Job, max_plies: Int, message: Str) {
     expect model.agree(factors[whole(found[0]) - 1] else 0.0, best)
     expect best < 1.0 and -slack <= best - number(found[2]) / 100.0 <= 0.01 + slack
   }
+}
+
+// When no stack can be built, the setting that's blamed has to be one that's in the way.
+fn expect_helpful_advice(job: Job, advice: Str) {
+  with_any_run = fewest_plies(Job { ..job, rules: Rules { ..job.rules, max_run: 8 } })
+  if fewest_plies(job) is some(needed) {
+    expect advice == "These angles need at least {needed} plies." and with_any_run == needed
+  } else {
+    expect advice == "None can be built from these angles with this max_run."
+    expect with_any_run is not none
+  }
+}
+
+// Returns the size of the thinnest stack that the rules allow, if it's at most eight.
+fn fewest_plies(job: Job) -> Int? {
+  for size in 1..=8 {
+    if model.best_factor(job, size) is not none { return size }
+  }
+
+  none
 }

@@ -31,3 +31,13 @@ test "the report of a thick stack is true in the model, and admits that one may 
   expect design.stack.plies.size > 50 and report.contains("not every stack was tried")
   reading.expect_true_report(job, report)
 }
+
+test "the message when nothing passes is true in the model, for each kind of rules and few plies" {
+  permitted: List<Angle> = each([0], [90, 0], [45, -45], [30, -30, 60, -60], [45, -45, 90])
+  job = job_of(permitted, each(1..=4), [samples.pull(1e5)])
+  max_plies = each(1..=5)
+  outcome = search.choose(job, max_plies)
+  :closest(best) = outcome.finding else panic("no thin stack carries that")
+  message = describe_closest(job, best?.stack, max_plies, outcome.ruled_out)
+  reading.expect_true_refusal(job, max_plies, message)
+}
