@@ -25,7 +25,7 @@
 - A ply that cooling alone would break fails, even if the load would relieve that stress.
 - A matrix failure is called shear if shear uses more of its strength than the stress across the fibers does.
 - If several plies tie to fail first, the table marks them all, and the summary names one.
-- If nothing passes, standard output stays empty, and standard error says how close the search came.
+- If nothing passes, standard output stays empty, and standard error says how close the search came. If every angle is slanted and no stack can be built, it blames a `max_run` of 1, and otherwise says that at least 4 plies are needed.
 - The warning that a stack may have been missed is sometimes needless.
 - A load as small as 1e-170 may print as "no load".
 - -90° is the same as 90°, a repeated angle counts once, and an angle has at most four decimal places.

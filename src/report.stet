@@ -4,7 +4,7 @@ import unicode
 import ./angles
 import ./designs { Design, Verdict, cooling_share, fails_first, is_true_to, judge, passes }
 import ./jobs { Job, names_tell_cases_apart }
-import ./stacks { Stack }
+import ./stacks { Rules, Stack }
 
 // Plies whose load factors differ by less than this share fail together.
 const rounding_noise = 1e-9
@@ -41,7 +41,7 @@ pub fn describe_closest(job: Job, closest: Stack?, max_plies: Int, ruled_out: In
   var heading = "Found no passing stack of up to {count_plies(max_plies)}."
   if ruled_out < max_plies { heading.add("\n{caveat(job, ruled_out)}") }
 
-  stack = closest else return "{heading}\nNone can be built from these angles with this max_run."
+  stack = closest else return "{heading}\n{why_none_can_be_built(job.rules, max_plies)}"
   verdicts = judge(job, stack)
   index = weakest_ply(verdicts)
   percent = (verdicts[index].limit.load_factor * 100.0).floor()
@@ -54,6 +54,15 @@ pub fn describe_closest(job: Job, closest: Stack?, max_plies: Int, ruled_out: In
   }
 
   "{heading}\n{detail}: {failure}."
+}
+
+// Slanted plies come in fours. Then the middle two are a run, which a max_run of 1 never allows.
+fn why_none_can_be_built(rules: Rules, max_plies: Int) -> Text {
+  if rules.angles.all(angles.is_slanted) and rules.max_run >= 2 and max_plies < 4 {
+    "These angles need at least 4 plies."
+  } else {
+    "None can be built from these angles with this max_run."
+  }
 }
 
 // The caller has to prove that this is so.
