@@ -69,4 +69,4 @@ A ply's *load factor* is how many times a case's load it can carry. Here a stack
 **Only tested:**
 - The mechanics: the stiffness matrices, the cooling stress, the load factor that a stress gives, and the name of the manner of failure. They're compared with textbook values, and with a separate model on generated stacks, loads and plies. The plies are variations on two kinds of carbon, on glass, and on one that's stronger across its fibers than along them. Plies of extreme proportions are only tested alone, against the exact answer.
 - That the search does find a stack, that it's the strongest of its weight, and that a thickness with no stacks isn't annealed. Generated jobs with up to three load cases are compared with trying every stack of up to 12 plies in the model. Annealing promises no best answer, and is compared with trying every order on a few fixed jobs.
-- Decoding the JSON, which jobs are refused, and printing the report, including the table's `<- first` marks. Generated jobs are run through the command, and the printed stack, weight, margins, cases and manners of failure are read back and held to the model. So is the message when nothing passes.
+- Decoding the JSON, the other reasons for refusing a job, which member a refusal names, and printing the report, including the table's `<- first` marks. Generated jobs are run through the command, and the printed stack, weight, margins, cases and manners of failure are read back and held to the model. So is the message when nothing passes, and the setting that it blames if no stack can be built.
