@@ -61,6 +61,13 @@ plies=$(sed -n 's/ plies, .*kg.*//p' out)
 [ "$(grep -c '^ *[0-9]* *-\{0,1\}[0-9]* *+[0-9.]*% ' out)" = "$plies" ]
 "$PROGRAM" - < job.json | diff out -
 
+expect_exit 2 "$PROGRAM" missing
+expect_text err 'no such file or folder'
+
+# A report that can't be written isn't a success.
+expect_exit 3 sh -c '"$0" job.json >&-' "$PROGRAM"
+expect_text err 'the output is incomplete'
+
 # Comparing the names of many cases mustn't take long.
 cases=$(seq -s, -f '{"name": "case %.0f", "nx": 100}' 200000)
 write_job 0 "$cases"
@@ -68,13 +75,6 @@ expect_exit 0 "$PROGRAM" job.json
 write_job 0 "$cases"', {"name": "case 1"}'
 expect_exit 2 "$PROGRAM" job.json
 expect_text err 'load_cases[200000].name'
-
-expect_exit 2 "$PROGRAM" missing
-expect_text err 'no such file or folder'
-
-# A report that can't be written isn't a success.
-expect_exit 3 sh -c '"$0" job.json >&-' "$PROGRAM"
-expect_text err 'the output is incomplete'
 
 expect_exit 0 "$PROGRAM" --help
 expect_text out usage
