@@ -1,7 +1,6 @@
-import ./angles { Angle }
 import ./matrices { Vector }
 import ./model
-import ./samples { Drawn, DrawnPly, job_of, pull, stack_of }
+import ./samples { Directions, Drawn, DrawnPly, drawn_stack, job_of, pull, stack_of }
 
 test "two plies carry just what their fibers can" {
   expect approve(job_of([0], 2, [pull(374.9)]), stack_of([0])) is not none
@@ -22,16 +21,6 @@ test "a positive moment stretches the top ply and crushes the bottom one" {
   verdicts = judge(job_of([0], 2, [pull(1.0), bend]), stack_of([0]))
   expect verdicts.map(verdict => (verdict.limit.mode, verdict.case))
     == [(:fiber_tension, 1), (:fiber_compression, 1)]
-}
-
-type Direction = Int where 0 <= it <= 12
-type Directions = List<Direction> where 1 <= it.size <= 6
-
-// The directions are multiples of 7.5 degrees. The opposite plies go inside all the others.
-fn drawn_stack(directions: Directions, has_middle: Bool) -> Stack {
-  outer: List<Angle> = directions.map(direction => angles.Degrees.units(direction * 75_000))
-  inner = outer.filter(angles.is_slanted).map(angle => angles.opposite(angle))
-  stack_of(outer + inner, if has_middle { 90 } else { none })
 }
 
 test "every ply's load factor, worst case and manner of failure match the model's" (

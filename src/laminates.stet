@@ -15,7 +15,7 @@ pub data Load { forces: Vector, moments: Vector, degrees_above_cure: DegreesAbov
 
 pub type Laminate {
   membrane: Membrane,
-  bending: Matrix,  // D
+  pub readonly bending: Matrix,  // D
 }
 
 // All that's needed to stretch or cool a stack. It's made without knowing the order of the plies,

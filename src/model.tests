@@ -1,7 +1,10 @@
 // A slow and obvious version of the rules and the mechanics. It calls none of the real code.
+import math { pi }
 import ./angles { Angle }
+import ./buckling { Panel }
 import ./jobs { Job }
 import ./materials { Material }
+import ./matrices { Vector }
 
 pub fn is_intact(ply: Material, stress: [F64]) -> Bool {
   across = if stress[1] > 0.0 { ply.yt_mpa } else { ply.yc_mpa }
@@ -162,6 +165,82 @@ fn fails_by(ply: Material, face: Face, manner: Str) -> Bool {
 pub fn cooling_share(ply: Material, among: [Face]) -> F64 {
   shares = among.map(face => 1.0 / breaking_factor(ply, [0.0; 3], face.cooling))
   shares.max() else panic("a ply has faces")
+}
+
+pub fn bending_stiffness(ply: Material, plies: [Angle]) -> [[F64; 3]; 3] {
+  var d = [[0.0; 3]; 3]
+  for k, angle in plies {
+    height = (F64(plies.size - 1) / 2.0 - F64(k)) * ply.thickness_mm
+    inertia = ply.thickness_mm.powi(3) / 12.0 + ply.thickness_mm * height * height
+    q = q_bar(ply, F64(angle.units) / 1e4)
+    for i in 0..3 {
+      for j in 0..3 { d[i][j] += q[i][j] * inertia }
+    }
+  }
+
+  d
+}
+
+pub fn twist(d: [[F64; 3]]) -> F64 {
+  max(
+    d[0][2].abs() / (d[0][0].powi(3) * d[1][1]).pow(0.25),
+    d[1][2].abs() / (d[0][0] * d[1][1].powi(3)).pow(0.25),
+  )
+}
+
+// It's infinite if these forces can't buckle a panel.
+pub fn buckling_factor(d: [[F64; 3]], panel: Panel, forces: Vector) -> F64 {
+  h = d[0][1] + 2.0 * d[2][2]
+  strip = max(
+    strip_shear(d[0][0], d[1][1], h, panel.width_mm),
+    strip_shear(d[1][1], d[0][0], h, panel.length_mm),
+  )
+  c = compression_factor(d[0][0], d[1][1], h, panel, forces)
+  s = strip * (1.0 - twist(d)) / forces.xy.abs()
+  if not c.is_finite() or not s.is_finite() { return min(c, s) }
+
+  var holds = 0.0, buckles = c
+  for _ in 0..60 {
+    f = (holds + buckles) / 2.0
+    if f / c + (f / s).powi(2) < 1.0 { holds = f } else { buckles = f }
+  }
+
+  holds
+}
+
+fn strip_shear(d11: F64, d22: F64, h: F64, b: F64) -> F64 {
+  k = h / (d11 * d22).sqrt()
+  if k <= 1.0 {
+    4.0 / (b * b) * (d11 * d22.powi(3)).pow(0.25) * (8.125 + 5.045 * k)
+  } else {
+    4.0 / (b * b) * (d22 * h).sqrt() * (11.71 + 1.46 / (k * k))
+  }
+}
+
+// Tries every shape whose p + q is within a reach, and doubles that until no other could do better.
+// The dividend is at least softest·(p + q)², and the divisor at most push·(p + q).
+fn compression_factor(d11: F64, d22: F64, h: F64, panel: Panel, forces: Vector) -> F64 {
+  push = max(-forces.x, -forces.y)
+  if push <= 0.0 { return F64.infinity() }
+
+  (a, b) = (panel.length_mm, panel.width_mm)
+  softest = pi * pi * (1.0 + min(h, 0.0) / (d11 * d22).sqrt()) * d11 * d22 / (d11 + d22)
+  var least = F64.infinity(), reach = 1.0 / (a * a) + 1.0 / (b * b)
+  while softest * reach / push < least {
+    reach *= 2.0
+    for m in 1..=((a * reach.sqrt()).floor().to_int() else panic("a test's panel is modest")) {
+      for n in 1..Int.max_value() {
+        (p, q) = ((F64(m) / a).powi(2), (F64(n) / b).powi(2))
+        if p + q > reach { break }
+
+        divisor = -forces.x * p - forces.y * q
+        if divisor <= 0.0 { continue }
+        least = min(least, pi * pi * (d11 * p * p + 2.0 * h * p * q + d22 * q * q) / divisor)
+      }
+    }
+  }
+
+  least
 }
 
 pub fn is_allowed(job: Job, plies: [Angle]) -> Bool {

@@ -1,5 +1,6 @@
 // Values that the tests of several modules share.
 import ./angles { Angle }
+import ./buckling { Panel }
 import ./jobs { Job, LoadCase }
 import ./laminates { Load }
 import ./materials { Material }
@@ -103,6 +104,25 @@ pub fn DrawnPly.material(self) -> Material {
 pub fn stack_of(half: [Angle], middle: Angle? = none) -> Stack {
   rules = Rules { angles: half + [middle else 0], max_run: 1000 }
   Stack.mirror(half, middle, rules) else panic("a test's stack is balanced")
+}
+
+type Direction = Int where 0 <= it <= 12
+pub type Directions = List<Direction> where 1 <= it.size <= 6
+
+// The directions are multiples of 7.5 degrees. The opposite plies go inside all the others.
+pub fn drawn_stack(directions: Directions, has_middle: Bool) -> Stack {
+  outer: List<Angle> = directions.map(direction => angles.Degrees.units(direction * 75_000))
+  inner = outer.filter(angles.is_slanted).map(angle => angles.opposite(angle))
+  stack_of(outer + inner, if has_middle { 90 } else { none })
+}
+
+type SpanStep = Int where 0 <= it <= 12
+
+// A generated panel. Each side is from 15 to 350 mm.
+pub data DrawnPanel { length: SpanStep, width: SpanStep }
+
+pub fn DrawnPanel.panel(self) -> Panel {
+  Panel { length_mm: 15.0 * 1.3.powi(@length), width_mm: 15.0 * 1.3.powi(@width) }
 }
 
 type Level = Int where -9 <= it <= 9

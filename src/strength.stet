@@ -18,8 +18,12 @@ pub table Mode       | label: Str {
 // That's 0 if cooling alone breaks it, and infinite if there's no load.
 pub data Limit { load_factor: F64, mode: Mode }
 
-// A load that's exactly what a ply can carry passes, though its factor may come out just under 1.
-const rounding_error = 1e-13
+pub const rounding_error = 1e-13
+
+// A load that's exactly what can be carried passes, though its factor may come out just under 1.
+pub fn forgive_rounding(load_factor: F64) -> F64 {
+  if 1.0 - rounding_error <= load_factor < 1.0 { 1.0 } else { load_factor }
+}
 
 // Returns the share of the ply's strength that this stress uses. The ply fails at 1.
 pub fn share_used(material: Material, stress: Vector) -> F64 {
@@ -44,7 +48,7 @@ pub inline fn limit(material: Material, cooling: Vector, loading: Vector) -> Lim
 
   computed =
     min(fiber_factor(material, cooling, loading), matrix_factor(material, cooling, loading))
-  load_factor = if 1.0 - rounding_error <= computed < 1.0 { 1.0 } else { computed }
+  load_factor = forgive_rounding(computed)
   Limit { load_factor, mode: mode_at(material, cooling.plus(loading.scaled(load_factor))) }
 }
 
