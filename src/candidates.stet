@@ -1,11 +1,21 @@
-// The stacks that a search has tried, ranked by their weakest ply.
+// The stacks that a search has tried, ranked by the load that first cracks or buckles them.
 import ./angles { Angle, is_slanted }
-import ./designs { passes }
+import ./buckling { max_twist }
+import ./designs { least_load_factor, passes }
 import ./jobs { Job }
+import ./laminates { Laminate }
 import ./stacks { Stack, mirrored }
 
+// If the panel can buckle, load factors that differ by at most this share are tied.
+const tie_width = 1e-9
+
 // A NaN can't be ranked, and would displace a stack that passes.
-pub data Candidate { stack: Stack, load_factor: F64 } where not load_factor.is_nan()
+pub data Candidate {
+  stack: Stack,
+  load_factor: F64,  // The lesser of its weakest ply's factor and its buckling factor.
+  other_factor: F64? = none,  // The greater of those, if it has both.
+  excess_twist: F64 = 0.0,  // How far it's over the limit. If it is, it counts as carrying nothing.
+} where not load_factor.is_nan(), excess_twist == 0.0 or (excess_twist > 0.0 and load_factor == 0.0)
 
 pub spec fn is_strong_enough(best: Candidate?) -> Bool {
   best is some(found) and found.load_factor >= 1.0
@@ -18,8 +28,35 @@ pub fn Candidate.of(job: Job, half: [Angle], middle: Angle?) -> Candidate? {
   }
 
   stack = try Stack.mirror(half, middle, job.rules)
-  load_factor = designs.least_load_factor(job, stack)
-  Candidate { stack, load_factor }
+  laminate = Laminate(job.material, stack)
+  match designs.judge_stability(job, laminate, stack) {
+    :exempt => Candidate { load_factor: least_load_factor(job, laminate, stack), stack }
+    :twists(twist) => Candidate { stack, load_factor: 0.0, excess_twist: twist - max_twist }
+    :buckles(onset) => {
+      cracking = least_load_factor(job, laminate, stack)
+      Candidate {
+        stack,
+        load_factor: min(cracking, onset.load_factor),
+        other_factor: max(cracking, onset.load_factor),
+      }
+    }
+  }
+}
+
+pub fn Candidate.outranks(self, rival: Candidate) -> Bool {
+  if @excess_twist != rival.excess_twist { return @excess_twist < rival.excess_twist }
+  if @other_factor is some(own)
+      and rival.other_factor is some(rivals)
+      and are_tied(@load_factor, rival.load_factor) {
+    return own > rivals
+  }
+
+  @load_factor > rival.load_factor
+}
+
+// A stack that just fails mustn't displace one that just passes.
+fn are_tied(a: F64, b: F64) -> Bool {
+  (a >= 1.0) == (b >= 1.0) and max(a, b) <= min(a, b) * (1.0 + tie_width)
 }
 
 // A tie goes to the one that was found first.
@@ -27,7 +64,7 @@ pub fn keep_stronger(edit best: Candidate?, take other: Candidate?) {
   claim is_strong_enough(best) == (is_strong_enough(old best) or is_strong_enough(old other))
 
   some(challenger) = take other else return
-  if best is some(holder) and holder.load_factor >= challenger.load_factor { return }
+  if best is some(holder) and not challenger.outranks(holder) { return }
   best = challenger
 }
 

@@ -1,15 +1,27 @@
 // Judges a stack against a job. Only `approve` can make a Design, and only a Design is proposed.
+import ./buckling { Panel, Plate, can_buckle, max_twist }
 import ./jobs { Job }
 import ./laminates { Laminate, Load, face_height }
 import ./materials { Material }
 import ./stacks { Stack, has_same_plies, obeys }
-import ./strength { Limit }
+import ./strength { Limit, rounding_error }
 
 // A ply's limit in the load case that's worst for it.
 pub data Verdict { limit: Limit, case: Size }
 
+// The panel buckles at this many times the load of this case, and no sooner in any other.
+pub data Onset { load_factor: F64, case: Size }
+
+// A stack is exempt if the job has no panel, or no case that can buckle it. If it twists too much
+// to be judged, this has its twist.
+pub type Stability = exempt | twists(F64) | buckles(Onset)
+
 // There's one verdict for each ply.
-pub type Design { pub readonly stack: Stack, pub readonly verdicts: List<Verdict> }
+pub type Design {
+  pub readonly stack: Stack,
+  pub readonly verdicts: List<Verdict>,
+  pub readonly stability: Stability,
+}
 
 // When and how the ply at `index` fails at one of the stack's faces, which are numbered from the
 // top. The claims below rest on this, so it mustn't call the code in this module that they judge.
@@ -32,9 +44,29 @@ pub spec fn survives(job: Job, stack: Stack) -> Bool {
   every index in 0..stack.plies.size { carries(job, stack, index, 1.0) }
 }
 
+spec fn pushes_or_shears(load: Load) -> Bool {
+  load.forces.x < 0.0 or load.forces.y < 0.0 or load.forces.xy != 0.0
+}
+
+spec fn plate_of(job: Job, stack: Stack, panel: Panel) -> Plate {
+  Plate(panel, Laminate(job.material, stack).bending)
+}
+
+// In every case that can buckle the panel, the stack can be judged, and carries this many times the
+// load.
+pub spec fn stays_flat(job: Job, stack: Stack, factor: F64) -> Bool {
+  panel = job.panel else return true
+  plate = plate_of(job, stack, panel)
+  every case in job.cases {
+    if pushes_or_shears(case.load) {
+      plate.twist <= 0.2 and factor <= plate.load_factor(case.load.forces)
+    }
+  }
+}
+
 // Every Stack is symmetric and balanced too.
 pub spec fn passes(job: Job, stack: Stack) -> Bool {
-  obeys(stack.plies, job.rules) and survives(job, stack)
+  obeys(stack.plies, job.rules) and survives(job, stack) and stays_flat(job, stack, 1.0)
 }
 
 // The ply carries what its verdict says, and in the case that the verdict names, one of its faces
@@ -54,14 +86,30 @@ pub spec fn fails_first(verdict: Verdict, job: Job, stack: Stack, index: Int) ->
     and every other in 0..stack.plies.size { carries(job, stack, other, verdict.limit.load_factor) }
 }
 
-pub spec fn is_true_to(design: Design, job: Job) -> Bool {
-  design.verdicts.size == design.stack.plies.size and every index, verdict in design.verdicts {
-    verdict.limit.load_factor >= 1.0 and is_worst(verdict, job, design.stack, index)
+pub spec fn describes(stability: Stability, job: Job, stack: Stack) -> Bool {
+  panel = job.panel else return stability is :exempt
+  plate = plate_of(job, stack, panel)
+  match stability {
+    :exempt => every case in job.cases { not pushes_or_shears(case.load) }
+    :twists(twist) => identical(twist, plate.twist)
+      and not (twist <= 0.2)
+      and any case in job.cases { pushes_or_shears(case.load) }
+    :buckles(onset) => stays_flat(job, stack, onset.load_factor) and any case in job.cases {
+      pushes_or_shears(case.load) and plate.load_factor(case.load.forces) == onset.load_factor
+    }
   }
 }
 
-// Returns the design, or none if the stack breaks one of the job's rules or any ply fails. It takes
-// nothing on trust from the search that proposed the stack.
+pub spec fn is_true_to(design: Design, job: Job) -> Bool {
+  describes(design.stability, job, design.stack)
+    and design.verdicts.size == design.stack.plies.size
+    and every index, verdict in design.verdicts {
+      verdict.limit.load_factor >= 1.0 and is_worst(verdict, job, design.stack, index)
+    }
+}
+
+// Returns the design, or none if the stack breaks one of the job's rules, any ply fails or the
+// panel may buckle. It takes nothing on trust from the search that proposed the stack.
 pub fn approve(job: Job, proposed: Stack) -> Design? {
   claim (result is not none) == passes(job, proposed)
   claim if result is some(design) { design.stack == proposed and is_true_to(design, job) }
@@ -71,7 +119,45 @@ pub fn approve(job: Job, proposed: Stack) -> Design? {
   prove identical(stack, proposed)
   verdicts = judge(job, stack)
   if not verdicts.all(verdict => verdict.limit.load_factor >= 1.0) { return none }
-  Design { stack, verdicts }
+
+  stability = judge_stability(job, Laminate(job.material, stack), stack)
+  if not stability.is_enough() { return none }
+  Design { stack, verdicts, stability }
+}
+
+fn Stability.is_enough(self) -> Bool {
+  match self {
+    :exempt => true
+    :twists(_) => false
+    :buckles(onset) => onset.load_factor >= 1.0
+  }
+}
+
+pub fn judge_stability(job: Job, laminate: Laminate, stack: Stack) -> Stability {
+  proved require identical(laminate, Laminate(job.material, stack))
+  claim describes(result, job, stack)
+
+  panel = job.panel else return :exempt
+  if not job.can_buckle() { return :exempt }
+
+  plate = Plate(panel, laminate.bending)
+  if plate.twist <= max_twist { :buckles(first_onset(job, plate)) } else { :twists(plate.twist) }
+}
+
+fn first_onset(job: Job, plate: Plate) -> Onset {
+  proved require job.can_buckle()
+
+  // This goes backward, so that it ends on the first of the cases that tie, apart from rounding.
+  var least = F64.infinity(), first = 0
+  for index, case in reverse job.cases {
+    if not can_buckle(case.load.forces) { continue }
+
+    load_factor = plate.load_factor(case.load.forces)
+    least = min(least, load_factor)
+    if load_factor <= least * (1.0 + rounding_error) { first = index }
+  }
+
+  Onset { load_factor: least, case: first }
 }
 
 // Returns each ply's verdict, from the top down.
@@ -138,10 +224,10 @@ fn weaker(a: Limit, b: Limit) -> Limit {
 
 // Returns the least load factor of any ply, much sooner than `judge` does, for ranking stacks.
 // Of all the plies at one angle, the first to fail is the top one or the bottom one.
-pub fn least_load_factor(job: Job, stack: Stack) -> F64 {
+pub fn least_load_factor(job: Job, laminate: Laminate, stack: Stack) -> F64 {
+  proved require identical(laminate, Laminate(job.material, stack))
   claim if survives(job, stack) { result >= 1.0 }
 
-  laminate = Laminate(job.material, stack)
   var least = F64.infinity()
   for group in laminate.groups() {
     invariant if survives(job, stack) { least >= 1.0 }

@@ -1,6 +1,6 @@
 import ./matrices { Vector }
 import ./model
-import ./samples { Directions, Drawn, DrawnPly, drawn_stack, job_of, pull, stack_of }
+import ./samples { Directions, Drawn, DrawnPly, drawn_stack, job_of, pull, stack_of, with_panel }
 
 test "two plies carry just what their fibers can" {
   expect approve(job_of([0], 2, [pull(374.9)]), stack_of([0])) is not none
@@ -23,6 +23,10 @@ test "a positive moment stretches the top ply and crushes the bottom one" {
     == [(:fiber_tension, 1), (:fiber_compression, 1)]
 }
 
+fn ply_factor(job: Job, stack: Stack) -> F64 {
+  least_load_factor(job, Laminate(job.material, stack), stack)
+}
+
 test "every ply's load factor, worst case and manner of failure match the model's" (
   ply: DrawnPly,
   directions: Directions,
@@ -40,7 +44,7 @@ test "every ply's load factor, worst case and manner of failure match the model'
     }
   }
 
-  expect model.agree(least_load_factor(job, stack), model.least_factor(faces))
+  expect model.agree(ply_factor(job, stack), model.least_factor(faces))
   expect (cooling_share(job, stack) - model.cooling_share(job.material, faces)).abs() < 1e-9
 }
 
@@ -54,7 +58,7 @@ test "with no bending, the order of the plies doesn't change a load factor at al
   stack = drawn_stack(directions, has_middle)
   inside_out = stack_of(stack.half().reversed(), stack.middle())
   job = job_of(stack.plies, 100, [case.load(10.0, 0.0)], ply.material())
-  expect least_load_factor(job, stack) == least_load_factor(job, inside_out)
+  expect ply_factor(job, stack) == ply_factor(job, inside_out)
 }
 
 test "the ends of the ranges give a load factor, and not a NaN" {
@@ -76,4 +80,45 @@ test "the ends of the ranges give a load factor, and not a NaN" {
   load = Load { forces: part, moments: part, degrees_above_cure: each(0.0, -1.0, -1e12) }
   job = Job { ..job_of([0], 9, [load]), material }
   expect judge(job, stack_of([30, 0, -30], 90)).all(verdict => verdict.limit.load_factor >= 0.0)
+}
+
+fn stability_of(job: Job, stack: Stack) -> Stability {
+  judge_stability(job, Laminate(job.material, stack), stack)
+}
+
+// By hand, it buckles in one half-wave each way, at π²·(Q11 + 2·Q12 + 4·Q66 + Q22)·h³ / (12·b²),
+// which is 2.3299 N/mm.
+test "a stack whose plies survive is refused if any case buckles its panel" {
+  (stack, tension) = (stack_of([0, 0]), pull(100.0))
+  expect approve(job_of([0], 4, [tension, pull(-2.34)]), stack) is not none
+  expect approve(with_panel(job_of([0], 4, [tension, pull(-2.34)]), 100.0, 100.0), stack) is none
+  expect approve(with_panel(job_of([0], 4, [tension, pull(-2.32)]), 100.0, 100.0), stack)
+    is not none
+}
+
+test "twist only counts against a stack if a case can buckle its panel" {
+  (forces, is_refused) = each(
+    (Vector { x: 1.0, y: -0.0 }, false),
+    (Vector { x: -1e-9, y: 1.0 }, true),
+    (Vector { y: -5e-324 }, true),
+    (Vector { x: 1.0, xy: -1e-9 }, true),
+  )
+  load = Load { forces, moments: Vector { x: -1.0, xy: 1.0 }, degrees_above_cure: -50.0 }
+  job = with_panel(job_of([45, -45], 4, [load]), 100.0, 100.0)
+  expect (approve(job, stack_of([45, -45, 45, -45])) is none) == is_refused
+  expect approve(job, stack_of([45, -45, -45, 45])) is not none
+}
+
+// At ±45 degrees, a square panel is as stiff one way as the other, but it rounds differently.
+test "of the cases that tie to buckle the panel, the first is named" {
+  size = each(1e-320, 1.0, 3.0, 7.0)
+  (along, across) = (pull(-size), Load { ..pull(0.0), forces: Vector { y: -size } })
+  (first, second) = each((along, across), (across, along))
+  job = with_panel(job_of([45, -45], 4, [pull(9.0), first, second]), 90.0, 90.0)
+  expect stability_of(job, stack_of([45, -45, -45, 45])) is :buckles(onset) and onset.case == 1
+}
+
+test "a later case that buckles the panel a trace sooner is named" {
+  job = with_panel(job_of([0], 4, [pull(-1.0), pull(-1.0 - 1e-12), pull(-0.5)]), 90.0, 90.0)
+  expect stability_of(job, stack_of([0])) is :buckles(onset) and onset.case == 1
 }

@@ -3,6 +3,7 @@ import json { Json }
 import unicode
 import ./accuracy
 import ./angles { Angle, Degrees, opposite }
+import ./buckling { Panel }
 import ./laminates { Load }
 import ./materials { Material, Signed }
 import ./matrices { Vector }
@@ -10,10 +11,16 @@ import ./stacks { MaxRun, Rules }
 
 pub data LoadCase { name: Text, load: Load }
 pub type LoadCases = List<LoadCase> where not it.is_empty()
-pub data Job { material: Material, rules: Rules, cases: LoadCases }
+pub data Job { material: Material, rules: Rules, cases: LoadCases, panel: Panel? }
 
 // Returns whether the order of the plies can affect their stresses.
 pub fn Job.has_bending(self) -> Bool { @cases.any(case => case.load.moments != Vector {}) }
+
+pub fn Job.can_buckle(self) -> Bool {
+  @panel is not none and @cases.any(case => buckling.can_buckle(case.load.forces))
+}
+
+pub fn Job.order_matters(self) -> Bool { @has_bending() or @can_buckle() }
 
 // No name has a character that the report would replace. The spaces around a name can't be seen in
 // the table, and without them it isn't empty, and belongs to just one case.
@@ -93,7 +100,7 @@ fn job_from(given: GivenJob) -> Job {
     }
   }
 
-  Job { material: given.ply, rules, cases }
+  Job { material: given.ply, rules, cases, panel: none }
 }
 
 spec fn permits_just(permitted: [Angle], given: [GivenAngle]) -> Bool {

@@ -1,5 +1,6 @@
 // A mix says how many plies of each angle are in half a stack, and not their order. With no
-// bending, every order of a mix is equally strong, and there are far fewer mixes than orders.
+// bending or buckling, every order of a mix is equally strong, and there are far fewer mixes than
+// orders.
 part proofs/listing, proofs/runs
 
 import ./angles { Angle, is_slanted, opposite }

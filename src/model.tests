@@ -259,10 +259,45 @@ fn palindromes(permitted: [Angle], size: Int) -> List<List<Angle>> {
     .flat_map(core => permitted.map(angle => [angle] + core + [angle]))
 }
 
-// Returns the load factor of the strongest stack of this many plies, if the rules allow any.
+pub fn can_buckle(job: Job) -> Bool {
+  forces = job.cases.map(case => case.load.forces)
+  job.panel is not none and forces.any(n => min(n.x, n.y) < 0.0 or n.xy.abs() > 0.0)
+}
+
+pub fn twists_too_much(job: Job, plies: [Angle]) -> Bool {
+  can_buckle(job) and twist(bending_stiffness(job.material, plies)) > 0.2
+}
+
+// Returns each load case's buckling factor.
+pub fn buckling_factors(job: Job, plies: [Angle]) -> List<F64> {
+  panel = job.panel else return List.filled(job.cases.size, F64.infinity())
+  d = bending_stiffness(job.material, plies)
+  job.cases.map(case => buckling_factor(d, panel, case.load.forces))
+}
+
+// A stack's buckling factor and its weakest ply's, in order.
+pub data Rank { lesser: F64, other: F64 }
+
+pub fn rank(job: Job, plies: [Angle]) -> Rank {
+  cracking = least_factor(faces(job, plies))
+  buckling_at = buckling_factors(job, plies).min() else panic("a job has cases")
+  Rank { lesser: min(cracking, buckling_at), other: max(cracking, buckling_at) }
+}
+
+pub fn allowed_stacks(job: Job, size: Int) -> List<List<Angle>> {
+  palindromes(job.rules.angles, size).filter(plies => is_allowed(job, plies))
+}
+
+// Returns the best of these stacks that doesn't twist too much, if there is one.
+pub fn best_of(job: Job, among: [List<Angle>]) -> List<Angle>? {
+  ranked =
+    among.filter(plies => not twists_too_much(job, plies)).map(plies => (rank(job, plies), plies))
+  greatest = try ranked.map(((its, _)) => its.lesser).max()
+  tied = ranked.filter(((its, _)) => its.lesser >= greatest * (1.0 - 1e-9))
+  (try tied.max_by(((its, _)) => its.other)).1
+}
+
+// Returns the lesser factor of the best stack of this many plies, if any can be built and judged.
 pub fn best_factor(job: Job, size: Int) -> F64? {
-  palindromes(job.rules.angles, size)
-    .filter(plies => is_allowed(job, plies))
-    .map(plies => least_factor(faces(job, plies)))
-    .max()
+  rank(job, try best_of(job, allowed_stacks(job, size))).lesser
 }

@@ -154,7 +154,11 @@ pub fn job_of(
   material: Material = graphite,
 ) -> Job {
   cases = List.filled_by(loads.size, i => LoadCase { name: "case {i}", load: loads[i] })
-  Job { material, rules: Rules { angles, max_run }, cases }
+  Job { material, rules: Rules { angles, max_run }, cases, panel: none }
+}
+
+pub fn with_panel(job: Job, length_mm: F64, width_mm: F64) -> Job {
+  Job { ..job, panel: Panel { length_mm, width_mm } }
 }
 
 type FamilyChoice = Int where 0 <= it <= 7

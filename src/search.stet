@@ -61,14 +61,14 @@ pub fn choose(job: Job, max_plies: Int) -> Outcome {
 type Method = nothing_to_try | every_order | every_mix | annealing
 
 fn method_for(job: Job, ply_count: Int) -> Method {
-  claim if result == :every_mix { not job.has_bending() }
+  claim if result == :every_mix { not job.order_matters() }
   claim if result == :nothing_to_try { none_passes(job, ply_count) }
 
   if forbids_thickness(job.rules, ply_count) { return :nothing_to_try }
 
   permitted = job.rules.angles
   middles = F64(possible_middles(permitted, ply_count).size)
-  if job.has_bending() {
+  if job.order_matters() {
     orders = middles * F64(permitted.size).powi(ply_count / 2)
     if orders <= max_orders { :every_order } else { :annealing }
   } else {
@@ -92,7 +92,7 @@ fn forbids_thickness(rules: Rules, ply_count: Int) -> Bool {
 }
 
 fn best_stack(job: Job, ply_count: Int, method: Method, thinner: [Candidate]) -> Candidate? {
-  proved require if method == :every_mix { not job.has_bending() }
+  proved require if method == :every_mix { not job.order_matters() }
   proved require if method == :nothing_to_try { none_passes(job, ply_count) }
   claim method == :annealing or is_strong_enough(result) or none_passes(job, ply_count)
 
@@ -105,7 +105,7 @@ fn best_stack(job: Job, ply_count: Int, method: Method, thinner: [Candidate]) ->
 }
 
 fn best_of_every_mix(job: Job, ply_count: Int) -> Candidate? {
-  proved require not job.has_bending()
+  proved require not job.order_matters()
   claim is_strong_enough(result) or none_passes(job, ply_count)
 
   families = mixes.families(job.rules.angles)
@@ -129,7 +129,7 @@ spec fn is_listed(stack: Stack, listed: [List<Share>]) -> Bool {
 }
 
 fn best_mix(job: Job, listed: [List<Share>], middle: Angle?) -> Candidate? {
-  proved require not job.has_bending()
+  proved require not job.order_matters()
   claim every stack: Stack {
     if is_listed(stack, listed) and stack.middle() == middle and passes(job, stack) {
       is_strong_enough(result)
@@ -143,7 +143,7 @@ fn best_mix(job: Job, listed: [List<Share>], middle: Angle?) -> Candidate? {
 
 // This one order stands for them all: if any passes, it does.
 fn one_order(job: Job, mix: [Share], middle: Angle?) -> Candidate? {
-  proved require not job.has_bending()
+  proved require not job.order_matters()
   claim every stack: Stack {
     if is_well_formed(mix)
         and is_order_of(stack.half(), mix)

@@ -2,7 +2,7 @@ import ./angles { Angle }
 import ./laminates { Load }
 import ./matrices { Vector }
 import ./model
-import ./samples { Drawn, DrawnJob, SmallRun, job_of, pull }
+import ./samples { Drawn, DrawnJob, DrawnPanel, SmallRun, job_of, pull, with_panel }
 
 fn chosen(job: Job, max_plies: Int) -> Text {
   match choose(job, max_plies).finding {
@@ -34,23 +34,38 @@ test "if nothing passes, the closest stack is reported" {
   expect chosen(job_of([45, -45], 1, [pull(1.0)]), 9) == "closest none"
 }
 
+// The search ranks its stack as the model does, and the model's best stack is no better.
+fn expect_as_good(job: Job, found: Candidate, best: [Angle]) {
+  expect not model.twists_too_much(job, found.stack.plies)
+  for rank in [model.rank(job, found.stack.plies), model.rank(job, best)] {
+    expect model.agree(found.load_factor, rank.lesser)
+    expect model.agree(found.other_factor else F64.infinity(), rank.other)
+  }
+}
+
 fn expect_models_choice(job: Job, max_plies: Int) {
   Outcome { finding, ruled_out } = choose(job, max_plies)
-  var closest = List<F64>()
+  var closest = List<List<Angle>>(), can_be_built = false
   for size in 1..=max_plies {
-    best = model.best_factor(job, size) else continue
+    allowed = model.allowed_stacks(job, size)
+    if not allowed.is_empty() { can_be_built = true }
+    best = model.best_of(job, allowed) else continue
     closest.push(best)
-    if best < 1.0 { continue }
+    if model.rank(job, best).lesser < 1.0 { continue }
 
     :passing(design) = finding else panic("the model found a passing stack of {size} plies")
     expect design.stack.plies.size == size and ruled_out == size - 1
-    expect model.agree(designs.least_load_factor(job, design.stack), best)
-    return
+    found = Candidate.of(job, design.stack.half(), design.stack.middle()) else panic("it obeys")
+    return expect_as_good(job, found, best)
   }
 
   :closest(found) = finding else panic("the model found no passing stack")
-  expect ruled_out == max_plies and (found is none) == closest.is_empty()
-  expect model.agree(found?.load_factor else 0.0, closest.max() else 0.0)
+  expect ruled_out == max_plies and (found is not none) == can_be_built
+  some(nearest) = found else return
+  match model.best_of(job, closest) {
+    some(best) => expect_as_good(job, nearest, best)
+    none => { expect nearest.excess_twist > 0.0 }
+  }
 }
 
 test "the choice is the model's lightest stack, and its strongest of that weight" (
@@ -70,6 +85,34 @@ test "the choice is the model's for other plies and angles, and several load cas
   expect_models_choice(drawn.job(), 12)
 }
 
+test "with a panel, the choice is the model's lightest stack, and its best of that weight" (
+  drawn: DrawnJob,
+  panel: DrawnPanel,
+) {
+  set_time_limit(120s)
+  expect_models_choice(Job { ..drawn.job(), panel: panel.panel() }, 11)
+}
+
+test "of the orders that are equally strong, the choice is the one that's hardest to buckle" {
+  // A trace of bending makes them differ, by less than a billionth.
+  pressure = Load {
+    forces: Vector { x: 400.0, y: 200.0 },
+    moments: Vector { y: each(0.0, 1e-9) },
+    degrees_above_cure: -100.0,
+  }
+
+  suction = Load { ..pull(0.0), forces: Vector { x: -3.0, y: -5.0 } }
+  job = job_of(each([0, 90], [90, 0]), 3, [pressure, suction], samples.carbon)
+  expect chosen(with_panel(job, 60.0, 80.0), 13) == "[0/0/90/0/0/90/(0)]s"
+}
+
+test "a stack that just fails doesn't win a tie with one that just passes" {
+  stack = samples.stack_of([0])
+  passing = Candidate { stack, load_factor: 1.0, other_factor: 2.0 }
+  failing = Candidate { stack, load_factor: 1.0 - 1e-10, other_factor: 9.0 }
+  expect passing.outranks(failing) and not failing.outranks(passing)
+}
+
 // The claims would let it rule out nothing, and always say that it may have missed a stack.
 test "with the usual angles, it tries every stack of up to 19 plies, or 200 with no bending" {
   flat = job_of([0, 45, -45, 90], 4, [pull(1.0)])
@@ -78,6 +121,12 @@ test "with the usual angles, it tries every stack of up to 19 plies, or 200 with
   twist = Load { ..pull(0.0), moments: Vector { xy: 1.0 } }
   bent = job_of([0, 45, -45, 90], 4, [pull(1.0), twist])
   for ply_count in 1..=19 { expect method_for(bent, ply_count) == :every_order }
+}
+
+test "a panel makes it try every order only if a case can buckle it" {
+  (force, method) = each((1.0, Method.every_mix), (-1.0, Method.every_order))
+  job = with_panel(job_of([0, 45, -45, 90], 4, [pull(force)]), 500.0, 150.0)
+  for ply_count in 1..=19 { expect method_for(job, ply_count) == method }
 }
 
 // Annealing a thickness makes the report warn of missed stacks, and if it finds none at any, the

@@ -1,4 +1,5 @@
-// Why the search can skip some thicknesses, and try one order of each mix when nothing bends it.
+// Why the search can skip some thicknesses, and try one order of each mix when nothing bends or
+// buckles it.
 part of search
 
 proof fn half_is_balanced(stack: Stack, families: [Angle]) {
@@ -86,7 +87,7 @@ proof fn orders_have_same_plies(stack: Stack, half: [Angle], mix: [Share]) {
 }
 
 proof fn arranged_order_passes(job: Job, stack: Stack, mix: [Share]) {
-  require not job.has_bending(),
+  require not job.order_matters(),
     passes(job, stack),
     is_well_formed(mix),
     is_order_of(stack.half(), mix)
