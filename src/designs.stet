@@ -44,7 +44,7 @@ pub spec fn survives(job: Job, stack: Stack) -> Bool {
   every index in 0..stack.plies.size { carries(job, stack, index, 1.0) }
 }
 
-spec fn pushes_or_shears(load: Load) -> Bool {
+pub spec fn pushes_or_shears(load: Load) -> Bool {
   load.forces.x < 0.0 or load.forces.y < 0.0 or load.forces.xy != 0.0
 }
 

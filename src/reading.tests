@@ -40,7 +40,7 @@ fn case_named(job: Job, name: Str) -> Int {
 
 // Checks the whole report of a passing stack.
 pub fn expect_true_report(job: Job, report: Str) {
-  lines = report.lines()
+  var lines = report.lines()
   plies = plies_of(blanks(lines[0], "Lightest passing stack found: [*]s")[0])
   faces = model.faces(job, plies)
   expect model.is_allowed(job, plies)
@@ -53,6 +53,7 @@ pub fn expect_true_report(job: Job, report: Str) {
     expect_caveat(job, lines[2], plies.size - 1)
   }
 
+  if job.panel is not none { expect_buckling(job, plies, faces, lines.remove(4)) }
   expect_first_failure(job, plies, faces, lines[4])
   cooling = number(blanks(lines[5], "Cooling alone uses up to *% of a ply's strength.")[0]) / 100.0
   expect -slack <= cooling - model.cooling_share(job.material, faces) <= 0.01
@@ -82,6 +83,22 @@ fn expect_caveat(job: Job, line: Str, searched: Int) {
   found = blanks(line, "Above * *, not every stack was tried, so one may have been missed.")
   expect whole(found[0]) < searched
   expect_none_passes(job, whole(found[0]))
+}
+
+fn expect_buckling(job: Job, plies: [Angle], faces: [Face], line: Str) {
+  if not model.can_buckle(job) {
+    expect line == "No load case can buckle the panel."
+    return
+  }
+
+  factors = model.buckling_factors(job, plies)
+  least = factors.min() else panic("a job has cases")
+  expect least >= 1.0 - slack and not model.twists_too_much(job, plies)
+
+  ending = if least < model.least_factor(faces) { ", before any ply fails." } else { "." }
+  found = blanks(line, `Buckles in "*", with a margin of *%` + ending)
+  expect factors.find_where(factor => model.agree(factor, least)) == case_named(job, found[0])
+  expect_margin("{found[1]}%", least)
 }
 
 fn expect_first_failure(job: Job, plies: [Angle], faces: [Face], line: Str) {
@@ -136,7 +153,11 @@ pub fn expect_true_refusal(job: Job, max_plies: Int, message: Str) {
 
   factors = List.filled_by(max_plies, i => model.best_factor(job, i + 1))
   best = factors.filter_map(factor => factor).max() else {
-    expect_helpful_advice(job, detail)
+    if (fewest_plies(job) else Int.max_value()) > max_plies {
+      return expect_helpful_advice(job, detail)
+    }
+
+    expect detail == "Every stack that was tried twists too much to judge its buckling."
     return
   }
 
@@ -147,9 +168,23 @@ pub fn expect_true_refusal(job: Job, max_plies: Int, message: Str) {
     expect model.is_allowed(job, plies)
     expect_weakest(job, plies, model.faces(job, plies), found[1] + `"`)
   } else {
-    found = blanks(detail, `The closest has * *, and fails at *% of its load: *".`)
+    found = blanks(detail, `The closest has * *, and * at *% of its load*".`)
     expect model.agree(factors[whole(found[0]) - 1] else 0.0, best)
-    expect best < 1.0 and -slack <= best - number(found[2]) / 100.0 <= 0.01 + slack
+    expect best < 1.0 and -slack <= best - number(found[3]) / 100.0 <= 0.01 + slack
+    expect_cause(job, whole(found[0]), found[2], found[4] + `"`)
+  }
+}
+
+// The closest stack is said to buckle only if it does so before any ply fails.
+fn expect_cause(job: Job, ply_count: Int, verb: Str, rest: Str) {
+  plies = model.best_of(job, model.allowed_stacks(job, ply_count)) else panic("one is closest")
+  factors = model.buckling_factors(job, plies)
+  least = factors.min() else panic("a job has cases")
+  if least < model.least_factor(model.faces(job, plies)) {
+    expect verb == "buckles"
+    expect model.agree(factors[case_named(job, blanks(rest, ` in "*"`)[0])], least)
+  } else {
+    expect verb == "fails" and rest.starts_with(": ply ")
   }
 }
 
@@ -167,7 +202,7 @@ fn expect_helpful_advice(job: Job, advice: Str) {
 // Returns the size of the thinnest stack that the rules allow, if it's at most eight.
 fn fewest_plies(job: Job) -> Int? {
   for size in 1..=8 {
-    if model.best_factor(job, size) is not none { return size }
+    if not model.allowed_stacks(job, size).is_empty() { return size }
   }
 
   none

@@ -2,8 +2,9 @@
 import printf
 import unicode
 import ./angles
-import ./designs { Design, Verdict, cooling_share, fails_first, is_true_to, judge, passes }
+import ./designs { Design, Onset, Verdict, cooling_share, fails_first, is_true_to, judge, passes }
 import ./jobs { Job, names_tell_cases_apart }
+import ./laminates { Laminate }
 import ./stacks { Rules, Stack }
 
 // Plies whose load factors differ by less than this share fail together.
@@ -19,16 +20,20 @@ pub fn describe_design(job: Job, design: Design, ruled_out: Int) -> Text {
   kg_per_m2 = thickness_mm / 1000.0 * job.material.density_kg_m3
   cooling_percent = (cooling_share(job, stack) * 100.0).round_to(6).ceil()
 
-  lines: List<Text> = [
+  var lines: List<Text> = [
     "Lightest passing stack found: {stack.notation()}",
     "{count_plies(stack.plies.size)}, {thickness_mm.to_fixed(3)} mm, {kg_per_m2.to_fixed(3)} kg/m²",
     if ruled_out == stack.plies.size - 1 { assurance(job, stack) } else { caveat(job, ruled_out) },
     "",
+  ]
+
+  if job.panel is not none { lines.push(first_buckling(job, design)) }
+  lines.append([
     first_failure(job, design),
     "Cooling alone uses up to {cooling_percent}% of a ply's strength.",
     "",
     ply_table(job, design),
-  ]
+  ])
 
   lines.join("\n")
 }
@@ -42,19 +47,33 @@ pub fn describe_closest(job: Job, closest: Stack?, max_plies: Int, ruled_out: In
   if ruled_out < max_plies { heading.add("\n{caveat(job, ruled_out)}") }
 
   stack = closest else return "{heading}\n{why_none_can_be_built(job.rules, max_plies)}"
-  verdicts = judge(job, stack)
-  index = weakest_ply(verdicts)
-  percent = (verdicts[index].limit.load_factor * 100.0).floor()
-  failure = describe_failure(job, stack, index, verdicts[index])
+  "{heading}\n{why_closest_fails(job, stack)}"
+}
 
-  detail = if verdicts[index].limit.load_factor == 0.0 {
-    "Every stack that was tried breaks from cooling alone, such as {stack.notation()}"
-  } else {
-    "The closest has {count_plies(stack.plies.size)}, and fails at {percent}% of its load"
+fn why_closest_fails(job: Job, stack: Stack) -> Text {
+  // A stack that twists too much ranks below every one that doesn't.
+  stability = designs.judge_stability(job, Laminate(job.material, stack), stack)
+  if stability is :twists(_) {
+    return "Every stack that was tried twists too much to judge its buckling."
   }
 
-  "{heading}\n{detail}: {failure}."
+  verdicts = judge(job, stack)
+  index = weakest_ply(verdicts)
+  cracking = verdicts[index].limit.load_factor
+  opening = "The closest has {count_plies(stack.plies.size)}"
+  if stability is :buckles(onset) and onset.load_factor < cracking {
+    return "{opening}, and buckles at {share_of_load(onset.load_factor)} in {quoted_case(job, onset.case)}."
+  }
+
+  failure = describe_failure(job, stack, index, verdicts[index])
+  if cracking == 0.0 {
+    "Every stack that was tried breaks from cooling alone, such as {stack.notation()}: {failure}."
+  } else {
+    "{opening}, and fails at {share_of_load(cracking)}: {failure}."
+  }
 }
+
+fn share_of_load(load_factor: F64) -> Text { "{(load_factor * 100.0).floor()}% of its load" }
 
 // Slanted plies come in fours. Then the middle two are a run, which a max_run of 1 never allows.
 fn why_none_can_be_built(rules: Rules, max_plies: Int) -> Text {
@@ -87,6 +106,28 @@ fn weakest_ply(verdicts: [Verdict]) -> Size {
   verdicts.find_min_by(verdict => verdict.limit.load_factor) else panic("a stack has plies")
 }
 
+fn first_buckling(job: Job, design: Design) -> Text {
+  proved require job.panel is not none and passes(job, design.stack) and is_true_to(design, job)
+
+  :buckles(onset) = design.stability else return all_clear(job)
+  is_first = design.verdicts.all(verdict => onset.load_factor < verdict.limit.load_factor)
+  warning = if is_first { ", before any ply fails" } else { "" }
+  "{describe_onset(job, design.stack, onset)}{warning}."
+}
+
+// The caller has to prove that this is so.
+fn all_clear(job: Job) -> Text {
+  proved require every case in job.cases { not designs.pushes_or_shears(case.load) }
+
+  "No load case can buckle the panel."
+}
+
+fn describe_onset(job: Job, stack: Stack, onset: Onset) -> Text {
+  proved require onset.load_factor >= 1.0 and designs.stays_flat(job, stack, onset.load_factor)
+
+  "Buckles in {quoted_case(job, onset.case)}, with a margin of {margin(onset.load_factor)}"
+}
+
 fn first_failure(job: Job, design: Design) -> Text {
   proved require is_true_to(design, job)
 
@@ -101,8 +142,12 @@ fn first_failure(job: Job, design: Design) -> Text {
 fn describe_failure(job: Job, stack: Stack, index: Size, verdict: Verdict) -> Text {
   proved require fails_first(verdict, job, stack, index)
 
-  case = printf.replace_control_chars(job.cases[verdict.case].name)
-  "ply {index + 1} ({angles.text(stack.plies[index])}°), by {verdict.limit.mode.label} in \"{case}\""
+  case = quoted_case(job, verdict.case)
+  "ply {index + 1} ({angles.text(stack.plies[index])}°), by {verdict.limit.mode.label} in {case}"
+}
+
+fn quoted_case(job: Job, case: Size) -> Text {
+  "\"{printf.replace_control_chars(job.cases[case].name)}\""
 }
 
 fn ply_table(job: Job, design: Design) -> Text {
@@ -126,7 +171,7 @@ fn ply_table(job: Job, design: Design) -> Text {
   unicode.format_table(rows, [:right, :right, :right])
 }
 
-// Returns how much the load can grow before the ply fails.
+// Returns how much the load can grow before the ply fails, or the panel buckles.
 fn margin(load_factor: F64) -> Text {
   proved require load_factor >= 1.0
 

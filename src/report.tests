@@ -1,7 +1,7 @@
 import ./angles { Angle }
 import ./laminates { Load }
 import ./reading
-import ./samples { Drawn, DrawnPly, SmallRun, job_of }
+import ./samples { Drawn, DrawnJob, DrawnPanel, DrawnPly, SmallRun, job_of }
 import ./search
 
 test "the report of an annealed stack is true in the model" (
@@ -40,4 +40,19 @@ test "the message when nothing passes is true in the model, for each kind of rul
   :closest(best) = outcome.finding else panic("no thin stack carries that")
   message = describe_closest(job, best?.stack, max_plies, outcome.ruled_out)
   reading.expect_true_refusal(job, max_plies, message)
+}
+
+test "all that's said about a panel is true in the model" (drawn: DrawnJob, panel: DrawnPanel) {
+  set_time_limit(120s)
+  job = Job { ..drawn.job(), panel: panel.panel() }
+  for max_plies in [7, 10] {
+    search.Outcome { finding, ruled_out } = search.choose(job, max_plies)
+    match finding {
+      :passing(design) => reading.expect_true_report(job, describe_design(job, design, ruled_out))
+      :closest(best) => {
+        message = describe_closest(job, best?.stack, max_plies, ruled_out)
+        reading.expect_true_refusal(job, max_plies, message)
+      }
+    }
+  }
 }
