@@ -45,6 +45,7 @@ data GivenJob is Json {
   max_run: MaxRun,
   cure_temperature_c: Celsius,
   room_temperature_c: Celsius = 20.0,
+  panel: Panel?,
   load_cases: GivenCases,
 }
 
@@ -79,6 +80,7 @@ fn job_from(given: GivenJob) -> Job {
     identical(result.material, given.ply) and result.rules.max_run == given.max_run
   }
 
+  claim if succeeds { identical(result.panel, given.panel) }
   claim if succeeds { permits_just(result.rules.angles, given.angles) }
   claim if succeeds { names_tell_cases_apart(result) }
 
@@ -100,7 +102,7 @@ fn job_from(given: GivenJob) -> Job {
     }
   }
 
-  Job { material: given.ply, rules, cases, panel: none }
+  Job { material: given.ply, rules, cases, panel: given.panel }
 }
 
 spec fn permits_just(permitted: [Angle], given: [GivenAngle]) -> Bool {

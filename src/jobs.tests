@@ -45,6 +45,20 @@ test "a misspelled load, a missing temperature or a NaN is refused" {
   expect complaint("-400", `"NaN"`).contains("nx")
 }
 
+fn complaint_about_panel(panel: Str) -> Text {
+  complaint(`"max_run"`, `"panel": ` + panel + `, "max_run"`)
+}
+
+test "a panel needs a length and a width, each from 1 to 100000" {
+  expect complaint_about_panel(`{"length_mm": 1, "width_mm": 100000}`) == "accepted"
+  expect complaint_about_panel(`{"length_mm": 100000.1, "width_mm": 1}`)
+    == `"panel.length_mm": must be from 1 to 100000`
+  expect complaint_about_panel(`{"length_mm": 500}`).starts_with(`"panel.width_mm"`)
+  expect complaint_about_panel(`{"width_mm": 500}`).starts_with(`"panel.length_mm"`)
+  expect complaint_about_panel(`{"length_mm": 5, "width_mm": 5, "edges": 4}`)
+    == `"panel": line 9: the name at column 44 isn't allowed here`
+}
+
 fn complaint_about(job: GivenJob) -> Text {
   _ = job_from(job) catch e { return e.message }
   "accepted"

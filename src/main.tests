@@ -344,6 +344,195 @@ test "a case's name can't send control characters to the terminal" with scenario
   })
 }
 
+// Returns a job for the example's ply and cure, with this panel.
+fn panel_job(permitted: Str, length_mm: F64, width_mm: F64, cases: Str) -> Text {
+  settings = """
+    "angles": [{permitted}], "max_run": 3, "cure_temperature_c": 120,
+    "panel": \{"length_mm": {length_mm}, "width_mm": {width_mm}}
+    """
+  job_with(settings, cases)
+}
+
+test "a long panel buckles in many half-waves" with scenarios {
+  job = panel_job("0, 90", 430.0, 50.0, `{"name": "push", "nx": -50, "ny": 20}`)
+  report = """
+    Lightest passing stack found: [0/0/0/(90)]s
+    7 plies, 0.875 mm, 1.400 kg/m²
+    No lighter stack passes.
+
+    Buckles in "push", with a margin of +27.3%, before any ply fails.
+    First to fail: ply 1 (0°), by matrix tension in "push", with a margin of +465.5%.
+    Cooling alone uses up to 42% of a ply's strength.
+
+    ply  angle    margin  likely failure  load case
+      1      0   +465.5%  matrix tension  push       <- first
+      2      0   +465.5%  matrix tension  push       <- first
+      3      0   +465.5%  matrix tension  push       <- first
+      4     90  +1284.2%  fiber tension   push
+      5      0   +465.5%  matrix tension  push       <- first
+      6      0   +465.5%  matrix tension  push       <- first
+      7      0   +465.5%  matrix tension  push       <- first
+
+    """
+  with_tool(() => {
+    expect run_command("-", input: job) == CommandResult { stdout: report }
+  })
+}
+
+test "a panel under compression and shear gets an order that doesn't twist too much"
+    with scenarios {
+  job = panel_job(
+    "0, 45, -45, 90",
+    200.0,
+    60.0,
+    `{"name": "taxi", "nx": -50, "ny": -10}, `
+      + `{"name": "gust", "nx": -60, "nxy": 55, "mx": 5, "temperature_c": -20}`,
+  )
+  report = """
+    Lightest passing stack found: [45/-45/-45/45/(90)]s
+    9 plies, 1.125 mm, 1.800 kg/m²
+    No lighter stack passes.
+
+    Buckles in "gust", with a margin of +2.7%, before any ply fails.
+    First to fail: ply 8 (-45°), by matrix shear in "gust", with a margin of +115.2%.
+    Cooling alone uses up to 59% of a ply's strength.
+
+    ply  angle   margin  likely failure  load case
+      1     45  +440.1%  matrix shear    taxi
+      2    -45  +374.9%  matrix shear    gust
+      3    -45  +296.0%  matrix shear    gust
+      4     45  +299.8%  matrix shear    gust
+      5     90  +676.9%  matrix shear    gust
+      6     45  +205.5%  matrix shear    gust
+      7    -45  +136.9%  matrix shear    gust
+      8    -45  +115.2%  matrix shear    gust       <- first
+      9     45  +125.3%  matrix shear    gust
+
+    """
+  with_tool(() => {
+    expect run_command("-", input: job) == CommandResult { stdout: report }
+  })
+}
+
+test "a ply can fail before the panel buckles" with scenarios {
+  job = panel_job(
+    "0, 90",
+    60.0,
+    80.0,
+    `{"name": "pressure", "nx": 400, "ny": 200}, ` + `{"name": "suction", "nx": -3, "ny": -5}`,
+  )
+  report = """
+    Lightest passing stack found: [0/0/90/0/0/90/(0)]s
+    13 plies, 1.625 mm, 2.600 kg/m²
+    No lighter stack passes.
+
+    Buckles in "suction", with a margin of +2220.8%.
+    First to fail: ply 3 (90°), by matrix tension in "pressure", with a margin of +7.3%.
+    Cooling alone uses up to 43% of a ply's strength.
+
+    ply  angle  margin  likely failure  load case
+      1      0  +16.4%  matrix tension  pressure
+      2      0  +16.4%  matrix tension  pressure
+      3     90   +7.3%  matrix tension  pressure   <- first
+      4      0  +16.4%  matrix tension  pressure
+      5      0  +16.4%  matrix tension  pressure
+      6     90   +7.3%  matrix tension  pressure   <- first
+      7      0  +16.4%  matrix tension  pressure
+      8     90   +7.3%  matrix tension  pressure   <- first
+      9      0  +16.4%  matrix tension  pressure
+     10      0  +16.4%  matrix tension  pressure
+     11     90   +7.3%  matrix tension  pressure   <- first
+     12      0  +16.4%  matrix tension  pressure
+     13      0  +16.4%  matrix tension  pressure
+
+    """
+  with_tool(() => {
+    expect run_command("-", input: job) == CommandResult { stdout: report }
+  })
+}
+
+test "shear buckles a panel that's wider than it's long, even in tension" with scenarios {
+  job = panel_job("0, 90", 70.0, 300.0, `{"name": "shear", "nx": 30, "nxy": -25}`)
+  report = """
+    Lightest passing stack found: [0/0/90/(90)]s
+    7 plies, 0.875 mm, 1.400 kg/m²
+    No lighter stack passes.
+
+    Buckles in "shear", with a margin of +36.7%, before any ply fails.
+    First to fail: ply 3 (90°), by matrix shear in "shear", with a margin of +101.9%.
+    Cooling alone uses up to 43% of a ply's strength.
+
+    ply  angle   margin  likely failure  load case
+      1      0  +118.4%  matrix shear    shear
+      2      0  +118.4%  matrix shear    shear
+      3     90  +101.9%  matrix shear    shear      <- first
+      4     90  +101.9%  matrix shear    shear      <- first
+      5     90  +101.9%  matrix shear    shear      <- first
+      6      0  +118.4%  matrix shear    shear
+      7      0  +118.4%  matrix shear    shear
+
+    """
+  with_tool(() => {
+    expect run_command("-", input: job) == CommandResult { stdout: report }
+  })
+}
+
+test "a panel that no case can buckle may have a stack that twists" with scenarios {
+  job = panel_job("45, -45", 500.0, 150.0, `{"name": "pull", "nx": 30, "ny": 20, "mxy": 1}`)
+  report = """
+    Lightest passing stack found: [45/-45]s
+    4 plies, 0.500 mm, 0.800 kg/m²
+    No lighter stack passes.
+
+    No load case can buckle the panel.
+    First to fail: ply 4 (45°), by matrix tension in "pull", with a margin of +85.3%.
+    Cooling alone uses up to 43% of a ply's strength.
+
+    ply  angle   margin  likely failure  load case
+      1     45  +367.8%  matrix tension  pull
+      2    -45  +223.9%  matrix tension  pull
+      3    -45  +216.1%  matrix tension  pull
+      4     45   +85.3%  matrix tension  pull       <- first
+
+    """
+  with_tool(() => {
+    expect run_command("-", input: job) == CommandResult { stdout: report }
+  })
+}
+
+test "if the closest stack buckles first, that's what is said of it" with scenarios {
+  job = panel_job("0, 90", 430.0, 50.0, `{"name": "push", "nx": -50, "ny": 20}`)
+  message = """
+    Found no passing stack of up to 6 plies.
+    The closest has 6 plies, and buckles at 80% of its load in "push".
+
+    """
+  with_tool(() => {
+    expect run_command("- --max-plies 6", input: job)
+      == CommandResult { exit_code: 1, stderr: message }
+  })
+}
+
+test "if every stack twists too much, none is called the closest" with scenarios {
+  job = panel_job("45, -45", 100.0, 50.0, `{"name": "push", "nx": -1}`)
+  message = """
+    Found no passing stack of up to 7 plies.
+    Every stack that was tried twists too much to judge its buckling.
+
+    """
+  with_tool(() => {
+    expect run_command("- --max-plies 7", input: job)
+      == CommandResult { exit_code: 1, stderr: message }
+  })
+}
+
+test "a panel's width in meters is refused" with scenarios {
+  job = panel_job("0, 45, -45, 90", 500.0, 0.15, `{"name": "push", "nx": -100}`)
+  with_tool(() => {
+    expect run_command("-", input: job) == refusal(`"panel.width_mm": must be from 1 to 100000`)
+  })
+}
+
 test "bad input exits with 2" with scenarios {
   with_tool(() => {
     expect run_command("x")
