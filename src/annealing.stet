@@ -27,6 +27,15 @@ pub fn best_found(job: Job, ply_count: Int, thinner: [Candidate]) -> Candidate? 
     if best is some(found) and is_hopeless(found, round) { break }
   }
 
+  // With every angle turned to its opposite, a stack buckles at the same load, but its plies may
+  // bend better. No small change leads there.
+  if job.can_buckle() and best is some(found) {
+    keep_stronger(
+      edit best,
+      Candidate.of(job, found.stack.half().map(opposite), found.stack.middle()),
+    )
+  }
+
   best
 }
 
@@ -112,11 +121,11 @@ fn anneal(job: Job, families: [Angle], start: Candidate, edit rng: Rng) -> Candi
     change(edit half, families, edit rng)
     if rng.chance(0.1) { middle = middles[rng.below(middles.size)] }
     next = Candidate.of(job, half, middle) else continue
+    if next.outranks(best) { best = next }
 
     // At first it may lose up to three plies' worth of strength in a step, and by the end nothing.
     tolerance = 3.0 * rng.float() * (1.0 - F64(step) / F64(steps)) / F64(ply_count)
     if next.load_factor < current.load_factor * (1.0 - tolerance) { continue }
-    if next.load_factor > best.load_factor { best = next }
     current = next
   }
 

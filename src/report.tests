@@ -56,3 +56,15 @@ test "all that's said about a panel is true in the model" (drawn: DrawnJob, pane
     }
   }
 }
+
+test "the report of a panel that's too thick to try every order is true in the model" {
+  set_time_limit(120s)
+  case = Drawn { forces: each([-9, 4, -3], [0, 0, 8], [-2, -5, 0]), moments: [0, 0, 0], chill: 5 }
+  loaded = job_of([0, 45, -45, 90], 3, [case.load(40.0, 0.0)], samples.carbon)
+  job = samples.with_panel(loaded, 500.0, 250.0)
+  outcome = search.choose(job, 60)
+  :passing(design) = outcome.finding else panic("no stack was found")
+  report = describe_design(job, design, outcome.ruled_out)
+  expect report.contains("Above 19 plies, not every stack was tried")
+  reading.expect_true_report(job, report)
+}

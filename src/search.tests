@@ -189,6 +189,20 @@ test "annealing finds as strong a stack as trying every order does" {
   expect model.agree(found.load_factor, best.load_factor)
 }
 
+// In the last of these, a ply fails first, and so the orders of a mix tie.
+test "with a panel, annealing finds as good a stack as trying every order does" {
+  set_time_limit(120s)
+  (span, case) = each(
+    (300.0, Drawn { forces: [-9, 2, 3], moments: [4, 0, 0], chill: 5 }),
+    (200.0, Drawn { forces: [0, 0, 7], moments: [0, 0, 0], chill: 8 }),
+    (20.0, Drawn { forces: [9, -3, 2], moments: [0, 0, 0], chill: 0 }),
+  )
+  job = with_panel(job_of([0, 45, -45, 90], each(1, 3), [case.load(20.0, 5.0)]), 1.4 * span, span)
+  best = best_of_every_order(job, 15) else panic("the rules allow a stack")
+  found = annealing.best_found(job, 15, []) else panic("annealing found no stack")
+  expect_as_good(job, found, best.stack.plies)
+}
+
 test "an annealed stack obeys the rules, and the model finds that every ply survives" (
   cases: [Drawn; 2],
   max_run: SmallRun,
