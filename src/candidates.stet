@@ -1,6 +1,5 @@
 // The stacks that a search has tried, ranked by the load that first cracks or buckles them.
 import ./angles { Angle, is_slanted }
-import ./buckling { max_twist }
 import ./designs { least_load_factor, passes }
 import ./jobs { Job }
 import ./laminates { Laminate }
@@ -12,10 +11,10 @@ const tie_width = 1e-9
 // A NaN can't be ranked, and would displace a stack that passes.
 pub data Candidate {
   stack: Stack,
-  load_factor: F64,  // The lesser of its weakest ply's factor and its buckling factor.
-  other_factor: F64? = none,  // The greater of those, if it has both.
-  excess_twist: F64 = 0.0,  // How far it's over the limit. If it is, it counts as carrying nothing.
-} where not load_factor.is_nan(), excess_twist == 0.0 or (excess_twist > 0.0 and load_factor == 0.0)
+  load_factor: F64,               // The lesser of its weakest ply's factor and its buckling factor.
+  other_factor: F64? = none,      // The greater of those, if it has both.
+  twists_too_much: Bool = false,  // Then it counts as carrying nothing, and ranks last.
+} where not load_factor.is_nan(), not twists_too_much or load_factor == 0.0
 
 pub spec fn is_strong_enough(best: Candidate?) -> Bool {
   best is some(found) and found.load_factor >= 1.0
@@ -31,7 +30,7 @@ pub fn Candidate.of(job: Job, half: [Angle], middle: Angle?) -> Candidate? {
   laminate = Laminate(job.material, stack)
   match designs.judge_stability(job, laminate, stack) {
     :exempt => Candidate { load_factor: least_load_factor(job, laminate, stack), stack }
-    :twists(twist) => Candidate { stack, load_factor: 0.0, excess_twist: twist - max_twist }
+    :twists => Candidate { stack, load_factor: 0.0, twists_too_much: true }
     :buckles(onset) => {
       cracking = least_load_factor(job, laminate, stack)
       Candidate {
@@ -44,7 +43,7 @@ pub fn Candidate.of(job: Job, half: [Angle], middle: Angle?) -> Candidate? {
 }
 
 pub fn Candidate.outranks(self, rival: Candidate) -> Bool {
-  if @excess_twist != rival.excess_twist { return @excess_twist < rival.excess_twist }
+  if @twists_too_much != rival.twists_too_much { return rival.twists_too_much }
   if @other_factor is some(own)
       and rival.other_factor is some(rivals)
       and are_tied(@load_factor, rival.load_factor) {

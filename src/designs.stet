@@ -12,9 +12,9 @@ pub data Verdict { limit: Limit, case: Size }
 // The panel buckles at this many times the load of this case, and no sooner in any other.
 pub data Onset { load_factor: F64, case: Size }
 
-// A stack is exempt if the job has no panel, or no case that can buckle it. If it twists too much
-// to be judged, this has its twist.
-pub type Stability = exempt | twists(F64) | buckles(Onset)
+// A stack is exempt if the job has no panel, or no case that can buckle it. One that twists too
+// much can't be judged.
+pub type Stability = exempt | twists | buckles(Onset)
 
 // There's one verdict for each ply.
 pub type Design {
@@ -91,9 +91,7 @@ pub spec fn describes(stability: Stability, job: Job, stack: Stack) -> Bool {
   plate = plate_of(job, stack, panel)
   match stability {
     :exempt => every case in job.cases { not pushes_or_shears(case.load) }
-    :twists(twist) => identical(twist, plate.twist)
-      and not (twist <= 0.2)
-      and any case in job.cases { pushes_or_shears(case.load) }
+    :twists => not (plate.twist <= 0.2) and any case in job.cases { pushes_or_shears(case.load) }
     :buckles(onset) => stays_flat(job, stack, onset.load_factor) and any case in job.cases {
       pushes_or_shears(case.load) and plate.load_factor(case.load.forces) == onset.load_factor
     }
@@ -128,7 +126,7 @@ pub fn approve(job: Job, proposed: Stack) -> Design? {
 fn Stability.is_enough(self) -> Bool {
   match self {
     :exempt => true
-    :twists(_) => false
+    :twists => false
     :buckles(onset) => onset.load_factor >= 1.0
   }
 }
@@ -141,7 +139,7 @@ pub fn judge_stability(job: Job, laminate: Laminate, stack: Stack) -> Stability 
   if not job.can_buckle() { return :exempt }
 
   plate = Plate(panel, laminate.bending)
-  if plate.twist <= max_twist { :buckles(first_onset(job, plate)) } else { :twists(plate.twist) }
+  if plate.twist <= max_twist { :buckles(first_onset(job, plate)) } else { :twists }
 }
 
 fn first_onset(job: Job, plate: Plate) -> Onset {

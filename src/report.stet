@@ -53,7 +53,7 @@ pub fn describe_closest(job: Job, closest: Stack?, max_plies: Int, ruled_out: In
 fn why_closest_fails(job: Job, stack: Stack) -> Text {
   // A stack that twists too much ranks below every one that doesn't.
   stability = designs.judge_stability(job, Laminate(job.material, stack), stack)
-  if stability is :twists(_) {
+  if stability is :twists {
     return "Every stack that was tried twists too much to judge its buckling."
   }
 

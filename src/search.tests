@@ -64,7 +64,7 @@ fn expect_models_choice(job: Job, max_plies: Int) {
   some(nearest) = found else return
   match model.best_of(job, closest) {
     some(best) => expect_as_good(job, nearest, best)
-    none => { expect nearest.excess_twist > 0.0 }
+    none => { expect nearest.twists_too_much }
   }
 }
 
