@@ -38,7 +38,7 @@ pub fn Plate.new(panel: Panel, bending: Matrix) -> Plate {
 // Returns how many times these forces the plate carries before it buckles. That only means
 // something if its twist is at most max_twist.
 pub fn Plate.load_factor(self, forces: Vector) -> F64 {
-  claim not result.is_nan()
+  claim result >= 0.0
 
   compression = 1.0 / @compression_factor(forces)
   strip = max(strip_shear(@x, @y, @torsion), strip_shear(@y, @x, @torsion))
@@ -46,7 +46,7 @@ pub fn Plate.load_factor(self, forces: Vector) -> F64 {
 
   // This solves f·compression + (f·shear)² = 1, even if either is 0.
   computed = 2.0 / (compression + compression.hypot(2.0 * shear))
-  if computed.is_nan() {
+  if not (computed >= 0.0) {
     panic("the ranges of a job's numbers keep the stiffnesses finite")
   }
 

@@ -92,10 +92,25 @@ pub spec fn describes(stability: Stability, job: Job, stack: Stack) -> Bool {
   match stability {
     :exempt => every case in job.cases { not pushes_or_shears(case.load) }
     :twists => not (plate.twist <= 0.2) and any case in job.cases { pushes_or_shears(case.load) }
-    :buckles(onset) => stays_flat(job, stack, onset.load_factor) and any case in job.cases {
-      pushes_or_shears(case.load) and plate.load_factor(case.load.forces) == onset.load_factor
-    }
+    :buckles(onset) => plate.twist <= 0.2 and is_first_onset(onset, job, plate)
   }
+}
+
+spec fn is_first_onset(onset: Onset, job: Job, plate: Plate) -> Bool {
+  is_reached(onset, job, plate) and every case in job.cases {
+    if pushes_or_shears(case.load) { onset.load_factor <= plate.load_factor(case.load.forces) }
+  }
+}
+
+// Some case buckles the plate at just this factor. So does the one that's named, apart from
+// rounding.
+spec fn is_reached(onset: Onset, job: Job, plate: Plate) -> Bool {
+  named = job.cases.get(onset.case) else return false
+  pushes_or_shears(named.load)
+    and plate.load_factor(named.load.forces) <= onset.load_factor * (1.0 + 1e-13)
+    and any case in job.cases {
+      pushes_or_shears(case.load) and onset.load_factor == plate.load_factor(case.load.forces)
+    }
 }
 
 pub spec fn is_true_to(design: Design, job: Job) -> Bool {
@@ -144,10 +159,22 @@ pub fn judge_stability(job: Job, laminate: Laminate, stack: Stack) -> Stability 
 
 fn first_onset(job: Job, plate: Plate) -> Onset {
   proved require job.can_buckle()
+  claim is_first_onset(result, job, plate)
 
   // This goes backward, so that it ends on the first of the cases that tie, apart from rounding.
   var least = F64.infinity(), first = 0
   for index, case in reverse job.cases {
+    invariant least >= 0.0
+    invariant every later in job.cases[index..] {
+      if pushes_or_shears(later.load) { least <= plate.load_factor(later.load.forces) }
+    }
+
+    invariant if job.cases[index..].any(later => can_buckle(later.load.forces)) {
+      is_reached(Onset { load_factor: least, case: first }, job, plate)
+    } else {
+      least == F64.infinity()
+    }
+
     if not can_buckle(case.load.forces) { continue }
 
     load_factor = plate.load_factor(case.load.forces)
