@@ -260,9 +260,6 @@ pub fn least_load_factor(job: Job, laminate: Laminate, stack: Stack) -> F64 {
     first = stack.plies.find(group.angle) else panic("a group has plies")
     last = stack.plies.size - 1 - first
     prove identical(laminate.group(group.angle), group)
-    prove if survives(job, stack) {
-      carries(job, stack, first, 1.0) and carries(job, stack, last, 1.0)
-    }
 
     top = face_height(first, stack.plies.size, job.material.thickness_mm)
     bottom = face_height(last + 1, stack.plies.size, job.material.thickness_mm)

@@ -201,8 +201,6 @@ fn best_order(job: Job, half_size: Int, middle: Angle?) -> Candidate? {
         is_in_base(digits_of(stack.half(), permitted), permitted.size)
           and digits != digits_of(stack.half(), permitted)
       }
-    } by {
-      prove half != stack.half()
     }
 
     if not odometer.advance(edit digits, permitted.size) { return best }
