@@ -30,8 +30,9 @@ None.
 - A matrix failure is called shear if shear uses more of its strength than the stress across the fibers does.
 - If several plies tie to fail first, the table marks them all, and the summary names one.
 - If nothing passes, standard output stays empty, and standard error says how close the search came. If every angle is slanted and no stack can be built, it blames a `max_run` of 1, and otherwise says that at least 4 plies are needed.
+- When a case can buckle the panel, "Every stack that was tried breaks from cooling alone" leaves out the stacks that twist too much.
 - The warning that a stack may have been missed is sometimes needless.
-- A load as small as 1e-170 may print as "no load".
+- A load as small as 1e-170 may print as "no load". But any compression or shear, however small, can buckle a panel, and so brings in the limit on twist.
 - -90° is the same as 90°, a repeated angle counts once, and an angle has at most four decimal places.
 - A job that's hotter than its cure is refused by naming the room if that's too hot, and otherwise the first such case.
 - A job with bad names is refused by naming the first such case. Any Unicode space at either end of a name is ignored in comparing it, but is still printed.

@@ -10,6 +10,8 @@ import ./samples { DrawnJob, job_of, pull }
 
 const panel_file: [u8] = embed "../examples/panel.json"
 const panel_report: [u8] = embed "../examples/panel.txt"
+const bay_file: [u8] = embed "../examples/bay.json"
+const bay_report: [u8] = embed "../examples/bay.txt"
 
 fn with_tool(scene: fn()) {
   scenarios.run(main, autostart: false, files: [("panel.json", panel_file.utf8_lossy())], scene)
@@ -28,6 +30,16 @@ fn refusal(message: Str) -> CommandResult {
 test "the example prints its stack, and each ply's margin" with scenarios {
   with_tool(() => {
     expect run_command("panel.json") == CommandResult { stdout: panel_report.utf8_lossy() }
+  })
+}
+
+test "the example with a panel prints its buckling margin, which is true in the model"
+    with scenarios {
+  set_time_limit(120s)
+  report = bay_report.utf8_lossy()
+  reading.expect_true_report(jobs.parse(bay_file), report)
+  with_tool(() => {
+    expect run_command("-", input: bay_file.utf8_lossy()) == CommandResult { stdout: report }
   })
 }
 

@@ -18,7 +18,7 @@ expect_text() {
   grep -qF -- "$2" "$1" || { echo "expected '$2' in $1, but got: $(cat "$1")"; exit 1; }
 }
 
-# Writes job.json, from a list of angles and a list of load cases.
+# Writes job.json, from a list of angles, a list of load cases and any other members.
 write_job() {
   cat > job.json <<END
 {
@@ -28,7 +28,7 @@ write_job() {
     "alpha1_ppm_per_c": -0.3, "alpha2_ppm_per_c": 28,
     "xt_mpa": 1500, "xc_mpa": 1200, "yt_mpa": 60, "yc_mpa": 250, "s_mpa": 70
   },
-  "angles": [$1], "max_run": 4, "cure_temperature_c": 120, "load_cases": [$2]
+  "angles": [$1], "max_run": 4, "cure_temperature_c": 120, "load_cases": [$2]${3:+, $3}
 }
 END
 }
@@ -60,6 +60,19 @@ plies=$(sed -n 's/ plies, .*kg.*//p' out)
 [ "$plies" -gt 50 ]
 [ "$(grep -c '^ *[0-9]* *-\{0,1\}[0-9]* *+[0-9.]*% ' out)" = "$plies" ]
 "$PROGRAM" - < job.json | diff out -
+
+# A panel that takes about sixty plies not to buckle is found in seconds.
+write_job '0, 45, -45, 90' '{"name": "a", "nx": -900, "nxy": 300}, {"name": "b", "ny": -200}' \
+  '"panel": {"length_mm": 900, "width_mm": 320}'
+expect_exit 0 timeout 30 "$PROGRAM" job.json
+expect_text out '60 plies, 7.500 mm'
+expect_text out 'before any ply fails'
+
+# The longest and narrowest panel buckles in millions of half-waves.
+write_job '0, 90' '{"name": "a", "nx": -0.01, "ny": 2}' \
+  '"panel": {"length_mm": 100000, "width_mm": 1}'
+expect_exit 0 timeout 30 "$PROGRAM" job.json
+expect_text out 'Buckles in "a", with a margin of >9999%.'
 
 expect_exit 2 "$PROGRAM" missing
 expect_text err 'no such file or folder'
