@@ -1,20 +1,22 @@
 # Notes
 
 ## Open questions about the spec
-None.
+- May an outer ply have an angle that isn't in `angles`, or be in a run that's over `max_run`? The ticket on outer plies doesn't lift rules 3 and 4, so for now they hold: such a job finds nothing, exits with 1 and says why. Adding the angle to `angles` lets the search use it inside too.
 
 ## Rules that must always hold
 1. A proposed stack is exactly symmetric about its middle.
-2. It has as many plies at each slanted angle as at the opposite one.
-3. It never has more plies of one angle in a row than I allowed, even across the middle.
-4. It uses only the angles that I permitted.
+2. It has as many plies at each slanted angle as at the opposite one, counting my outer plies.
+3. It never has more plies of one angle in a row than I allowed, even across the middle, or in or next to my outer plies.
+4. It uses only the angles that I permitted, in my outer plies too.
 5. Every ply survives every load case, including cooling stress.
 6. A printed margin is never more than the ply really has, or than the panel has against buckling.
-7. I'm told that nothing lighter passes only if that's so, in any order of the plies.
+7. I'm told that nothing lighter passes only if that's so, in any order of the plies between my outer ones.
 8. No stack is ever judged at a temperature above its cure.
 9. A name in the report picks out exactly one load case.
 10. A stack that's proposed for a panel doesn't buckle in any load case, in any number of half-waves. If any case can buckle the panel, the stack's twist is at most 0.2.
 11. Buckling has no effect on the answer to a job without a panel, or on how long it takes.
+12. Every proposed stack has my outer plies on both faces, in my order from the face inward. The two faces never share a ply.
+13. Outer plies have no effect on the answer to a job without them, or on how long it takes.
 
 ## Other rules that a user would notice
 - Hashin-Rotem decides whether a ply survives, and the first crack is failure.
@@ -30,10 +32,11 @@ None.
 - A matrix failure is called shear if shear uses more of its strength than the stress across the fibers does.
 - If several plies tie to fail first, the table marks them all, and the summary names one.
 - If nothing passes, standard output stays empty, and standard error says how close the search came. If every angle is slanted and no stack can be built, it blames a `max_run` of 1, and otherwise says that at least 4 plies are needed.
+- If no stack can be built around the outer plies, the last line gives the first of these that applies: they alone are over `--max-plies`; one has an angle that isn't permitted; `max_run` allows no stack of any thickness; balancing them is over `--max-plies`; `max_run` calls for more plies.
 - When a case can buckle the panel, "Every stack that was tried breaks from cooling alone" leaves out the stacks that twist too much.
-- The warning that a stack may have been missed is sometimes needless.
+- The warning that a stack may have been missed is sometimes needless. With outer plies, it never starts earlier than it would for the same job with a moment and without them.
 - A load as small as 1e-170 may print as "no load". But any compression or shear, however small, can buckle a panel, and so brings in the limit on twist.
-- -90° is the same as 90°, a repeated angle counts once, and an angle has at most four decimal places.
+- -90° is the same as 90°, an angle that's repeated in `angles` counts once, and an angle has at most four decimal places.
 - A job that's hotter than its cure is refused by naming the room if that's too hot, and otherwise the first such case.
 - A job with bad names is refused by naming the first such case. Any Unicode space at either end of a name is ignored in comparing it, but is still printed.
 - Names that only look alike, through a zero-width space or a Cyrillic letter, are accepted. So is a name that's just a zero-width space.
