@@ -20,7 +20,11 @@ pub fn Job.can_buckle(self) -> Bool {
   @panel is not none and @cases.any(case => buckling.can_buckle(case.load.forces))
 }
 
-pub fn Job.order_matters(self) -> Bool { @has_bending() or @can_buckle() }
+// Returns whether one order of some plies may pass where another, whose runs are short too,
+// doesn't.
+pub fn Job.order_matters(self) -> Bool {
+  @has_bending() or @can_buckle() or not @rules.outer.is_empty()
+}
 
 // No name has a character that the report would replace. The spaces around a name can't be seen in
 // the table, and without them it isn't empty, and belongs to just one case.

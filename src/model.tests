@@ -245,7 +245,11 @@ fn compression_factor(d11: F64, d22: F64, h: F64, panel: Panel, forces: Vector) 
 
 pub fn is_allowed(job: Job, plies: [Angle]) -> Bool {
   slanted = plies.filter(ply => ply != 90)
+  outer = job.rules.outer
   plies == plies.reversed()
+    and plies.size >= 2 * outer.size
+    and plies.first_items(outer.size) == outer
+    and plies.last_items(outer.size) == outer.reversed()
     and plies.all(ply => job.rules.angles.has(ply))
     and plies.chunks_by(ply => ply).all(run => run.size <= job.rules.max_run)
     and slanted.sorted() == slanted.map(ply => -ply).sorted()
@@ -285,7 +289,11 @@ pub fn rank(job: Job, plies: [Angle]) -> Rank {
 }
 
 pub fn allowed_stacks(job: Job, size: Int) -> List<List<Angle>> {
-  palindromes(job.rules.angles, size).filter(plies => is_allowed(job, plies))
+  outer = job.rules.outer
+  if size < 2 * outer.size { return [] }
+  palindromes(job.rules.angles, size - 2 * outer.size)
+    .map(core => outer + core + outer.reversed())
+    .filter(plies => is_allowed(job, plies))
 }
 
 // Returns the best of these stacks that doesn't twist too much, if there is one.

@@ -161,6 +161,19 @@ pub fn with_panel(job: Job, length_mm: F64, width_mm: F64) -> Job {
   Job { ..job, panel: Panel { length_mm, width_mm } }
 }
 
+pub fn with_outer(job: Job, outer: List<Angle>) -> Job {
+  Job { ..job, rules: Rules { ..job.rules, outer } }
+}
+
+type AngleChoice = Int where 0 <= it <= 5
+pub type OuterChoices = List<AngleChoice> where 1 <= it.size <= 3
+
+// The outer plies are drawn from the job's angles. They may be unbalanced, or make too long a run.
+pub fn with_drawn_outer(job: Job, choices: OuterChoices) -> Job {
+  permitted = job.rules.angles
+  with_outer(job, choices.map(choice => permitted[choice % permitted.size]))
+}
+
 type FamilyChoice = Int where 0 <= it <= 7
 type FamilyChoices = List<FamilyChoice> where 1 <= it.size <= 3
 type DrawnCases = List<Drawn> where 1 <= it.size <= 3

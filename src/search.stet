@@ -69,7 +69,7 @@ fn method_for(job: Job, ply_count: Int) -> Method {
   permitted = job.rules.angles
   middles = F64(possible_middles(permitted, ply_count).size)
   if job.order_matters() {
-    orders = middles * F64(permitted.size).powi(ply_count / 2)
+    orders = middles * F64(permitted.size).powi(ply_count / 2 - job.rules.outer.size)
     if orders <= max_orders { :every_order } else { :annealing }
   } else {
     count = middles * mixes.mix_count(mixes.families(permitted), ply_count / 2)
@@ -89,6 +89,9 @@ fn forbids_thickness(rules: Rules, ply_count: Int) -> Bool {
   (rules.angles.size == 1 and ply_count > rules.max_run)
     or (rules.max_run == 1 and ply_count % 2 == 0)  // The two middle plies would be a run.
     or (rules.angles.all(is_slanted) and ply_count % 4 != 0)
+    or ply_count / 2 < rules.outer.size
+    or not rules.outer.all(ply => rules.angles.has(ply))
+    or not stacks.runs_fit(rules.outer, rules.max_run)
 }
 
 fn best_stack(job: Job, ply_count: Int, method: Method, thinner: [Candidate]) -> Candidate? {
@@ -178,28 +181,29 @@ spec fn passes_around(job: Job, stack: Stack, half_size: Int, middle: Angle?) ->
   stack.half().size == half_size and stack.middle() == middle and passes(job, stack)
 }
 
-// Each digit says which of the permitted angles a ply has.
+// Each digit says which of the permitted angles a ply has. The outer plies have no digits.
 fn best_order(job: Job, half_size: Int, middle: Angle?) -> Candidate? {
   claim every stack: Stack {
     if passes_around(job, stack, half_size, middle) { is_strong_enough(result) }
   }
 
-  permitted = job.rules.angles
-  var best: Candidate? = none, digits = List.filled(half_size, 0)
+  (permitted, outer) = (job.rules.angles, job.rules.outer)
+  var best: Candidate? = none, digits = List.filled(half_size - outer.size, 0)
+  var half = outer + digits.map(digit => permitted[digit])
   loop {
     // Until a stack passes, every one that would is still to come.
     invariant every stack: Stack {
       if passes_around(job, stack, half_size, middle) and not is_strong_enough(best) {
-        will_reach(digits, digits_of(stack.half(), permitted))
+        will_reach(digits, digits_of(stack, job.rules))
       }
     }
 
-    half = digits.map(digit => permitted[digit])
+    for at, digit in digits { half[outer.size + at] = permitted[digit] }
     keep_stronger(edit best, Candidate.of(job, half, middle))
     prove every stack: Stack {
       if passes_around(job, stack, half_size, middle) and not is_strong_enough(best) {
-        is_in_base(digits_of(stack.half(), permitted), permitted.size)
-          and digits != digits_of(stack.half(), permitted)
+        is_in_base(digits_of(stack, job.rules), permitted.size)
+          and digits != digits_of(stack, job.rules)
       }
     }
 
@@ -207,6 +211,7 @@ fn best_order(job: Job, half_size: Int, middle: Angle?) -> Candidate? {
   }
 }
 
-spec fn digits_of(half: [Angle], permitted: [Angle]) -> [Int] {
-  half.map(ply => permitted.find(ply) else 0)
+spec fn digits_of(stack: Stack, rules: Rules) -> [Int] {
+  if stack.half().size < rules.outer.size { return [] }
+  stack.half()[rules.outer.size..].map(ply => rules.angles.find(ply) else 0)
 }

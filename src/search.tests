@@ -2,7 +2,9 @@ import ./angles { Angle }
 import ./laminates { Load }
 import ./matrices { Vector }
 import ./model
-import ./samples { Drawn, DrawnJob, DrawnPanel, SmallRun, job_of, pull, with_panel }
+import ./samples {
+  Drawn, DrawnJob, DrawnPanel, OuterChoices, SmallRun, job_of, pull, with_outer, with_panel,
+}
 
 fn chosen(job: Job, max_plies: Int) -> Text {
   match choose(job, max_plies).finding {
@@ -91,6 +93,41 @@ test "with a panel, the choice is the model's lightest stack, and its best of th
 ) {
   set_time_limit(120s)
   expect_models_choice(Job { ..drawn.job(), panel: panel.panel() }, 11)
+}
+
+test "with outer plies, the choice is the model's lightest stack that has them, and its best" (
+  drawn: DrawnJob,
+  outer: OuterChoices,
+  panel: DrawnPanel?,
+) {
+  set_time_limit(120s)
+  job = Job { ..drawn.job(), panel: panel?.panel() }
+  expect_models_choice(samples.with_drawn_outer(job, outer), 2 * outer.size + 9)
+}
+
+test "the plies between the outer ones balance them and break up their runs, or there are none" {
+  job = job_of([0, 45, -45, 90], 2, [pull(1.0)])
+  expect chosen(with_outer(job, [90]), 9) == "[90]s"
+  expect chosen(with_outer(job, [45]), 9) == "[45/-45]s"
+  expect chosen(with_outer(job, [0, 0]), 9) == "[0/0/(90)]s"
+  expect chosen(with_outer(job, [45, 45]), 9) == "[45/45/-45/-45/(0)]s"
+}
+
+test "outer plies that aren't permitted, or make too long a run, rule out every stack" {
+  job = with_outer(job_of([0, 45, -45, 90], 2, [pull(1.0)]), each([30, -30], [0, 0, 0, 90]))
+  expect choose(job, 200) is Outcome { finding: :closest(none), ruled_out: 200 }
+}
+
+test "with outer plies, annealing starts no sooner than it does without them for a moment" {
+  step = each(1, 5, 15, 45, 90)
+  permitted: List<Angle> =
+    List.filled_by(180 / step, i => angles.Degrees.units((90 - i * step) * 10_000))
+  max_run = each(1, 3)
+  bent = job_of(permitted, max_run, [Load { ..pull(1.0), moments: Vector { x: 1.0 } }])
+  faced = with_outer(job_of(permitted, max_run, [pull(1.0)]), each([0], [90, 0, 90]))
+  for ply_count in 1..=60 {
+    expect method_for(faced, ply_count) != :annealing or method_for(bent, ply_count) == :annealing
+  }
 }
 
 test "of the orders that are equally strong, the choice is the one that's hardest to buckle" {

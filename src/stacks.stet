@@ -3,8 +3,8 @@ import ./angles { Angle, is_slanted, opposite }
 
 pub type MaxRun = Int where it >= 1, "must be at least 1"
 
-// What the designer permits.
-pub data Rules { angles: List<Angle>, max_run: MaxRun }
+// What the designer permits. The outer plies go on both faces, and are listed from the face inward.
+pub data Rules { angles: List<Angle>, max_run: MaxRun, outer: List<Angle> = [] }
 
 // The plies are listed from the top face to the bottom face.
 pub type Stack { pub readonly plies: List<Angle> }
@@ -33,8 +33,17 @@ pub spec fn changes_within(plies: [Angle], first: Int, last: Int) -> Bool {
   any i in 1..plies.size { first < i <= last and plies[i] != plies[i - 1] }
 }
 
+// Each face has the outer plies in order, and no ply counts for both.
+pub spec fn has_outer_plies(plies: [Angle], outer: [Angle]) -> Bool {
+  2 * outer.size <= plies.size and every depth, angle in outer {
+    plies[depth] == angle and plies[plies.size - 1 - depth] == angle
+  }
+}
+
 pub spec fn obeys(plies: [Angle], rules: Rules) -> Bool {
-  has_short_runs(plies, rules.max_run) and every ply in plies { rules.angles.has(ply) }
+  has_outer_plies(plies, rules.outer)
+    and has_short_runs(plies, rules.max_run)
+    and every ply in plies { rules.angles.has(ply) }
 }
 
 pub spec fn has_same_plies(a: Stack, b: Stack) -> Bool {
@@ -55,6 +64,8 @@ pub fn Stack.mirror(half: [Angle], middle: Angle?, rules: Rules) -> Stack? {
   claim if result is some(stack) { stack.plies == wanted and obeys(stack.plies, rules) }
   claim if result is some(stack) { stack.plies.size == 2 * half.size + Int(middle is not none) }
 
+  if not half.starts_with(rules.outer) { return none }
+
   var plies = copy half
   if middle is some(angle) { plies.push(angle) }
   plies.append(half.reversed())
@@ -64,7 +75,7 @@ pub fn Stack.mirror(half: [Angle], middle: Angle?, rules: Rules) -> Stack? {
   Stack { plies }
 }
 
-fn runs_fit(plies: [Angle], max_run: MaxRun) -> Bool {
+pub fn runs_fit(plies: [Angle], max_run: MaxRun) -> Bool {
   claim result == has_short_runs(plies, max_run)
 
   var run_start = 0

@@ -43,3 +43,11 @@ test "a stack is made exactly when it obeys the rules" {
     }
   }
 }
+
+test "a stack has to have the outer plies in order, and its faces can't share one" {
+  rules = Rules { angles: [0, 45, -45, 90], max_run: 4, outer: [45, -45, 0] }
+  expect Stack.mirror([45, -45, 0], each(none, 90), rules) is not none
+  expect Stack.mirror([-45, 45, 0], none, rules) is none
+  expect Stack.mirror([90, 45, -45, 0], none, rules) is none
+  expect Stack.mirror([45, -45], 0, rules) is none
+}
