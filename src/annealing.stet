@@ -1,10 +1,12 @@
 // Simulated annealing, for thicknesses that have too many stacks to try them all. It may miss the
-// strongest one. Its seed is fixed, so the same job always gives the same answer.
+// strongest one. Its seed is fixed, so the same job always gives the same answer. It only changes
+// the core, which is the part of a half that's inside the outer plies.
 import random { Rng }
 import ./angles { Angle, is_slanted, opposite }
 import ./candidates { Candidate, keep_stronger, possible_middles }
 import ./jobs { Job }
 import ./mixes { Share }
+import ./outer_plies
 
 // The effort was tuned by comparing the results with those of trying every stack.
 const max_rounds = 32
@@ -30,10 +32,8 @@ pub fn best_found(job: Job, ply_count: Int, thinner: [Candidate]) -> Candidate? 
   // With every angle turned to its opposite, a stack buckles at the same load, but its plies may
   // bend better. No small change leads there.
   if job.can_buckle() and best is some(found) {
-    keep_stronger(
-      edit best,
-      Candidate.of(job, found.stack.half().map(opposite), found.stack.middle()),
-    )
+    turned = job.rules.outer + found.stack.half()[job.rules.outer.size..].map(opposite)
+    keep_stronger(edit best, Candidate.of(job, turned, found.stack.middle()))
   }
 
   best
@@ -61,7 +61,9 @@ fn best_thickened(
     var half = copy base.stack.half()
     added = random_mix(families, ply_count / 2 - half.size, edit rng) else continue
     for share in added {
-      for _ in 0..share.count { half.insert(rng.between(0, half.size), share.angle) }
+      for _ in 0..share.count {
+        half.insert(rng.between(job.rules.outer.size, half.size), share.angle)
+      }
     }
 
     keep_stronger(edit best, Candidate.of(job, half, try rng.choice(middles)))
@@ -72,11 +74,14 @@ fn best_thickened(
 
 fn best_random_mix(job: Job, families: [Angle], ply_count: Int, edit rng: Rng) -> Candidate? {
   middles = possible_middles(job.rules.angles, ply_count)
+  owed = outer_plies.owed(job.rules.outer)
+  free = try Size.of(ply_count / 2 - job.rules.outer.size - owed.size)
   var best: Candidate? = none
   for _ in 0..starts_per_round {
     middle = try rng.choice(middles)
-    mix = random_mix(families, ply_count / 2, edit rng) else continue
-    half = mixes.arrange(mix, middle, job.rules.max_run) else continue
+    var mix = random_mix(families, free, edit rng) else continue
+    for angle in owed { add_ply(edit mix, angle) }
+    half = outer_plies.arrange(job.rules, mix, middle) else continue
     keep_stronger(edit best, Candidate.of(job, half, middle))
   }
 
@@ -98,27 +103,30 @@ fn random_mix(families: [Angle], size: Int, edit rng: Rng) -> List<Share>? {
 
   // An odd ply can only go at 0 or 90.
   if plies_left == 1 {
-    angle = try rng.choice(families.filter(family => not is_slanted(family)))
-    if edit mix.first_where(share => share.angle == angle) is some(share) {
-      share.count += 1
-    } else {
-      mix.push(Share { angle, count: 1 })
-    }
+    add_ply(edit mix, try rng.choice(families.filter(family => not is_slanted(family))))
   }
 
   mix
 }
 
+fn add_ply(edit mix: List<Share>, angle: Angle) {
+  if edit mix.first_where(share => share.angle == angle) is some(share) {
+    share.count += 1
+  } else {
+    mix.push(Share { angle, count: 1 })
+  }
+}
+
 fn anneal(job: Job, families: [Angle], start: Candidate, edit rng: Rng) -> Candidate {
   ply_count = start.stack.plies.size
-  if ply_count == 1 { return start }  // There's no half to change.
+  if ply_count / 2 == job.rules.outer.size { return start }  // There's no core to change.
 
   middles = possible_middles(job.rules.angles, ply_count)
   steps = base_steps + steps_per_ply * ply_count
   var current = start, best = start
   for step in 0..steps {
     var half = copy current.stack.half(), middle = current.stack.middle()
-    change(edit half, families, edit rng)
+    change(edit half[job.rules.outer.size..], families, edit rng)
     if rng.chance(0.1) { middle = middles[rng.below(middles.size)] }
     next = Candidate.of(job, half, middle) else continue
     if next.outranks(best) { best = next }
@@ -134,25 +142,22 @@ fn anneal(job: Job, families: [Angle], start: Candidate, edit rng: Rng) -> Candi
 
 type Move = swap | shift | flip | replace_ply | replace_family
 
-// Makes a random change that keeps the half balanced. It may make a run too long.
-fn change(edit half: List<Angle>, families: [Angle], edit rng: Rng) {
-  (i, j) = (rng.below(half.size), rng.below(half.size))
+// Makes a random change that keeps the stack balanced. It may make a run too long.
+fn change(edit core: [Angle], families: [Angle], edit rng: Rng) {
+  (i, j) = (rng.below(core.size), rng.below(core.size))
   match Move.all[rng.below(Move.all.size)] {
-    :swap => half.swap(i, j)
-    :shift => {
-      ply = half.remove(i)
-      half.insert(j, ply)
-    }
-    :flip => half[min(i, j)..max(i, j) + 1].reverse()
+    :swap => core.swap(i, j)
+    :shift => if i < j { core[i..j + 1].rotate_left(1) } else { core[j..i + 1].rotate_right(1) }
+    :flip => core[min(i, j)..max(i, j) + 1].reverse()
     :replace_ply => {
-      family = other_family(half[i], families, edit rng)
-      replace_ply(edit half, i, j, family)
+      family = other_family(core[i], families, edit rng)
+      replace_ply(edit core, i, j, family)
     }
     :replace_family => {
-      replaced = half[i].abs()
+      replaced = core[i].abs()
       family = other_family(replaced, families, edit rng)
-      for at in 0..half.size {
-        if half[at].abs() == replaced { replace_ply(edit half, at, at, family) }
+      for at in 0..core.size {
+        if core[at].abs() == replaced { replace_ply(edit core, at, at, family) }
       }
     }
   }
@@ -168,18 +173,18 @@ fn other_family(angle: Angle, families: [Angle], edit rng: Rng) -> Angle {
 
 // Turns the ply at `at` to this family. If either is slanted, a second ply has to turn too. That's
 // the first suitable one from `partner_from` on, and if there's none, nothing changes.
-fn replace_ply(edit half: [Angle], at: Size, partner_from: Size, family: Angle) {
-  replaced = half[at]
+fn replace_ply(edit core: [Angle], at: Size, partner_from: Size, family: Angle) {
+  replaced = core[at]
   if not is_slanted(replaced) and not is_slanted(family) {
-    half[at] = family
+    core[at] = family
     return
   }
 
-  for offset in 0..half.size {
-    partner = (partner_from + offset) % half.size
-    if partner == at or half[partner] != opposite(replaced) { continue }
-    half[at] = if replaced < 0 { opposite(family) } else { family }
-    half[partner] = opposite(half[at])
+  for offset in 0..core.size {
+    partner = (partner_from + offset) % core.size
+    if partner == at or core[partner] != opposite(replaced) { continue }
+    core[at] = if replaced < 0 { opposite(family) } else { family }
+    core[partner] = opposite(core[at])
     return
   }
 }

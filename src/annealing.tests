@@ -1,4 +1,5 @@
-import ./samples { job_of, pull }
+import ./model
+import ./samples { OuterChoices, SmallRun, job_of, pull, with_outer }
 
 test "every change keeps a half balanced, and as thick as it was" (seed: u64) {
   var rng = random.new(seed), half: List<Angle> = [0, 30, -30, 90, 45, 0, -45]
@@ -29,4 +30,31 @@ test "a thinner stack is thickened to just the size that's asked for" {
   var rng = random.new(1)
   thickened = best_thickened(job, [0, 45, 90], ply_count, [thinner], edit rng)
   expect thickened?.stack.plies.size == ply_count
+}
+
+test "a thinner stack is thickened inside its outer plies" {
+  job = with_outer(job_of([0, 45, -45, 90], 4, [pull(100.0)]), [90, 45])
+  thinner = Candidate.of(job, [90, 45, -45], none) else panic("that obeys the rules")
+  var rng = random.new(1)
+  expect best_thickened(job, [0, 45, 90], 12, [thinner], edit rng)?.stack.plies.size == 12
+}
+
+// If it found none, the report would say that none can be built.
+test "with outer plies, it finds a stack at each thickness where the model has one" (
+  first: OuterChoices,
+  then: OuterChoices,
+  max_run: SmallRun,
+) {
+  set_time_limit(120s)
+  permitted: List<Angle> = each([0, 90], [45, -45], [45, -45, 0], [30, -30, 60, -60])
+  job = job_of(permitted, max_run, [pull(1e9)])
+  faced = with_outer(job, (first + then).map(choice => permitted[choice % permitted.size]))
+  for between in 0..=10 {
+    ply_count = 2 * faced.rules.outer.size + between
+    found = best_found(faced, ply_count, [])
+    expect (found is none) == model.allowed_stacks(faced, ply_count).is_empty()
+    if found is some(best) {
+      expect best.stack.plies.size == ply_count and model.is_allowed(faced, best.stack.plies)
+    }
+  }
 }

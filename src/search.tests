@@ -240,6 +240,19 @@ test "with a panel, annealing finds as good a stack as trying every order does" 
   expect_as_good(job, found, best.stack.plies)
 }
 
+test "with outer plies, annealing finds as good a stack as trying every order does" {
+  set_time_limit(120s)
+  outer: List<Angle> = each([45, -45], [90, 0, 0], [45, 45])
+  load =
+    Drawn { forces: [9, -3, 2], moments: each([0, 0, 0], [0, 5, -3]), chill: 5 }.load(20.0, 5.0)
+  loaded = with_outer(job_of([0, 45, -45, 90], 2, [load]), outer)
+  job = each(loaded, with_panel(loaded, 280.0, 200.0))
+  ply_count = 2 * outer.size + 15
+  best = best_of_every_order(job, ply_count) else panic("the rules allow a stack")
+  found = annealing.best_found(job, ply_count, []) else panic("annealing found no stack")
+  expect_as_good(job, found, best.stack.plies)
+}
+
 test "an annealed stack obeys the rules, and the model finds that every ply survives" (
   cases: [Drawn; 2],
   max_run: SmallRun,
