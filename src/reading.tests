@@ -74,7 +74,8 @@ fn expect_size(job: Job, ply_count: Int, line: Str) {
 // This stops at the first thickness that has too many stacks for the model.
 fn expect_none_passes(job: Job, most_plies: Int) {
   for size in 1..=most_plies {
-    if job.rules.angles.size.pow((size + 1) / 2) > 10_000 { return }
+    chosen = max((size + 1) / 2 - job.rules.outer.size, 0)
+    if job.rules.angles.size.pow(chosen) > 10_000 { return }
     expect (model.best_factor(job, size) else 0.0) < 1.0
   }
 }
@@ -154,7 +155,8 @@ pub fn expect_true_refusal(job: Job, max_plies: Int, message: Str) {
   factors = List.filled_by(max_plies, i => model.best_factor(job, i + 1))
   best = factors.filter_map(factor => factor).max() else {
     if (fewest_plies(job) else Int.max_value()) > max_plies {
-      return expect_helpful_advice(job, detail)
+      if job.rules.outer.is_empty() { return expect_helpful_advice(job, detail) }
+      return expect_advice_on_outer_plies(job, max_plies, detail)
     }
 
     expect detail == "Every stack that was tried twists too much to judge its buckling."
@@ -199,9 +201,33 @@ fn expect_helpful_advice(job: Job, advice: Str) {
   }
 }
 
-// Returns the size of the thinnest stack that the rules allow, if it's at most eight.
+fn expect_advice_on_outer_plies(job: Job, max_plies: Int, advice: Str) {
+  alone = 2 * job.rules.outer.size
+  if max_plies < alone {
+    expect advice == "The outer plies alone come to {alone} plies."
+    return
+  }
+
+  with_any_run = fewest_plies(Job { ..job, rules: Rules { ..job.rules, max_run: 99 } }) else {
+    found = blanks(advice, "The outer plies include *°, which isn't one of the permitted angles.")
+    expect job.rules.outer.has(angle(found[0])) and not job.rules.angles.has(angle(found[0]))
+    return
+  }
+
+  expect advice
+    == if fewest_plies(job) is none {
+      "None can be built from these angles and outer plies with this max_run."
+    } else if with_any_run > max_plies {
+      "A balanced stack with these outer plies needs at least {with_any_run} plies."
+    } else {
+      "With this max_run, these outer plies need more than {max_plies} plies."
+    }
+}
+
+// Returns the size of the thinnest stack that the rules allow, if it has at most ten plies
+// between its outer ones.
 fn fewest_plies(job: Job) -> Int? {
-  for size in 1..=8 {
+  for size in 1..=2 * job.rules.outer.size + 10 {
     if not model.allowed_stacks(job, size).is_empty() { return size }
   }
 

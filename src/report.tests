@@ -1,8 +1,19 @@
 import ./angles { Angle }
 import ./laminates { Load }
 import ./reading
-import ./samples { Drawn, DrawnJob, DrawnPanel, DrawnPly, SmallRun, job_of }
+import ./samples { Drawn, DrawnJob, DrawnPanel, DrawnPly, OuterChoices, SmallRun, job_of }
 import ./search
+
+fn expect_true_answer(job: Job, max_plies: Int) {
+  search.Outcome { finding, ruled_out } = search.choose(job, max_plies)
+  match finding {
+    :passing(design) => reading.expect_true_report(job, describe_design(job, design, ruled_out))
+    :closest(best) => {
+      message = describe_closest(job, best?.stack, max_plies, ruled_out)
+      reading.expect_true_refusal(job, max_plies, message)
+    }
+  }
+}
 
 test "the report of an annealed stack is true in the model" (
   ply: DrawnPly,
@@ -42,19 +53,33 @@ test "the message when nothing passes is true in the model, for each kind of rul
   reading.expect_true_refusal(job, max_plies, message)
 }
 
+test "the message when nothing passes is true in the model, for each kind of outer plies" {
+  set_time_limit(120s)
+  permitted: List<Angle> = each([0], [90, 0], [45, -45], [45, -45, 0])
+  outer: List<Angle> = each([0], [0, 0], [0, 0, 0], [45], [45, -45], [45, 45], [45, 0, 45])
+  job = samples.with_outer(job_of(permitted, each(1..=4), [samples.pull(1e5)]), outer)
+  for max_plies in 1..=14 {
+    outcome = search.choose(job, max_plies)
+    :closest(best) = outcome.finding else panic("no thin stack carries that")
+    message = describe_closest(job, best?.stack, max_plies, outcome.ruled_out)
+    reading.expect_true_refusal(job, max_plies, message)
+  }
+}
+
 test "all that's said about a panel is true in the model" (drawn: DrawnJob, panel: DrawnPanel) {
   set_time_limit(120s)
   job = Job { ..drawn.job(), panel: panel.panel() }
-  for max_plies in [7, 10] {
-    search.Outcome { finding, ruled_out } = search.choose(job, max_plies)
-    match finding {
-      :passing(design) => reading.expect_true_report(job, describe_design(job, design, ruled_out))
-      :closest(best) => {
-        message = describe_closest(job, best?.stack, max_plies, ruled_out)
-        reading.expect_true_refusal(job, max_plies, message)
-      }
-    }
-  }
+  for max_plies in [7, 10] { expect_true_answer(job, max_plies) }
+}
+
+test "all that's said about a stack with outer plies is true in the model" (
+  drawn: DrawnJob,
+  outer: OuterChoices,
+  panel: DrawnPanel?,
+) {
+  set_time_limit(120s)
+  job = samples.with_drawn_outer(Job { ..drawn.job(), panel: panel?.panel() }, outer)
+  for between in [1, 8] { expect_true_answer(job, 2 * outer.size + between) }
 }
 
 test "the report of a panel that's too thick to try every order is true in the model" {
