@@ -36,7 +36,7 @@
 - When a case can buckle the panel, "Every stack that was tried breaks from cooling alone" leaves out the stacks that twist too much.
 - The warning that a stack may have been missed is sometimes needless. With outer plies, it never starts earlier than it would for the same job with a moment and without them.
 - A load as small as 1e-170 may print as "no load". But any compression or shear, however small, can buckle a panel, and so brings in the limit on twist.
-- -90° is the same as 90°, an angle that's repeated in `angles` counts once, and an angle has at most four decimal places.
+- -90° is the same as 90°, an angle that's repeated in `angles` counts once, and an angle has at most four decimal places. One that's in quotes is accepted in `angles`, but not in `outer_plies`.
 - A job that's hotter than its cure is refused by naming the room if that's too hot, and otherwise the first such case.
 - A job with bad names is refused by naming the first such case. Any Unicode space at either end of a name is ignored in comparing it, but is still printed.
 - Names that only look alike, through a zero-width space or a Cyrillic letter, are accepted. So is a name that's just a zero-width space.

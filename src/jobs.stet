@@ -47,6 +47,7 @@ data GivenJob is Json {
   ply: Material,
   angles: GivenAngles,
   max_run: MaxRun,
+  outer_plies: List<GivenAngle> = [],
   cure_temperature_c: Celsius,
   room_temperature_c: Celsius = 20.0,
   panel: Panel?,
@@ -76,7 +77,15 @@ pub fn parse(source: [u8]) -> Job {
     fail InvalidJob { message: "{e}" }
   }
 
+  if not given.outer_plies.is_empty() { check_outer_plies_are_numbers(source) }
   job_from(given)
+}
+
+// The decoder also takes an angle that's in quotes.
+fn check_outer_plies_are_numbers(source: [u8]) {
+  _ = json.parse(source).at("outer_plies").list(f: entry => entry.float()) catch e {
+    fail InvalidJob { message: "{e}" }
+  }
 }
 
 fn job_from(given: GivenJob) -> Job {
@@ -86,6 +95,7 @@ fn job_from(given: GivenJob) -> Job {
 
   claim if succeeds { identical(result.panel, given.panel) }
   claim if succeeds { permits_just(result.rules.angles, given.angles) }
+  claim if succeeds { lists_just(result.rules.outer, given.outer_plies) }
   claim if succeeds { names_tell_cases_apart(result) }
 
   // No case is lost or changed, and the only one that's added is cooling to room temperature.
@@ -97,7 +107,12 @@ fn job_from(given: GivenJob) -> Job {
 
   check_temperatures(given)
   check_names(given.load_cases)
-  rules = Rules { angles: permitted_angles(given.angles), max_run: given.max_run }
+  rules = Rules {
+    angles: permitted_angles(given.angles),
+    max_run: given.max_run,
+    outer: given.outer_plies.map(angle_from),
+  }
+
   cooled = GivenCase { name: cooling_name, temperature_c: none }
   cases = (given.load_cases + [cooled]).map(case => load_case(given, case))
   if not cases.all(case => accuracy.can_judge(given.ply, case.load)) {
@@ -114,6 +129,11 @@ spec fn permits_just(permitted: [Angle], given: [GivenAngle]) -> Bool {
     permitted.has(angle)
       == any degrees in given { degrees == angle or (degrees == -90 and angle == 90) }
   }
+}
+
+spec fn lists_just(plies: [Angle], given: [GivenAngle]) -> Bool {
+  plies.size == given.size
+    and every i, degrees in given { degrees == plies[i] or (degrees == -90 and plies[i] == 90) }
 }
 
 spec fn is_as_given(case: LoadCase, given: GivenCase, job: GivenJob) -> Bool {
@@ -194,13 +214,15 @@ fn invalid_member(member: Str, problem: Str) -> InvalidJob {
   InvalidJob { message: "\"{member}\": {problem}" }
 }
 
+fn angle_from(degrees: GivenAngle) -> Angle {
+  if degrees == -90 { 90 } else { degrees }
+}
+
 fn permitted_angles(given: [GivenAngle]) -> List<Angle> {
   claim if succeeds { permits_just(result, given) }
 
   var permitted = List<Angle>()
-  for degrees in given {
-    permitted.push_unique(if degrees == -90 { 90 } else { degrees })
-  }
+  for degrees in given { permitted.push_unique(angle_from(degrees)) }
 
   if permitted.first_where(angle => not permitted.has(opposite(angle))) is some(lone) {
     missing = angles.text(opposite(lone))

@@ -59,6 +59,17 @@ test "a panel needs a length and a width, each from 1 to 100000" {
     == `"panel": line 9: the name at column 44 isn't allowed here`
 }
 
+test "outer plies keep their order and their repeats, and -90 is 90" {
+  source = example_with(`"max_run"`, `"outer_plies": [-90, 22.5001, 0, 0, 90], "max_run"`)
+  expect parse(source).rules.outer == [90, 22.5001, 0, 0, 90]
+}
+
+test "an outer ply that isn't an angle is refused" {
+  entry = each("90.0001", "-90.0001", "22.50001", "1e30", "null", "true", "[45]", `"45"`)
+  expect complaint(`"max_run"`, `"outer_plies": [0, ` + entry + `], "max_run"`)
+    .starts_with(`"outer_plies[1]"`)
+}
+
 fn complaint_about(job: GivenJob) -> Text {
   _ = job_from(job) catch e { return e.message }
   "accepted"

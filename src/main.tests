@@ -545,6 +545,161 @@ test "a panel's width in meters is refused" with scenarios {
   })
 }
 
+// Returns a job for the example's ply, angles and cure, with these outer plies.
+fn faced_job(outer: Str, cases: Str, others: Str = `"max_run": 4`) -> Text {
+  settings = `"angles": [0, 45, -45, 90], "cure_temperature_c": 120, "outer_plies": `
+  job_with("{settings}[{outer}], {others}", cases)
+}
+
+fn example_with_outer(outer: Str, max_run: Int) -> Text {
+  settings = "\"max_run\": {max_run}, \"outer_plies\": [{outer}]"
+  panel_file.utf8_lossy().replace(`"max_run": 3`, settings)
+}
+
+test "the example takes one more ply with 45/-45 on its faces" with scenarios {
+  job = example_with_outer("45, -45", 6)
+  report = """
+    Lightest passing stack found: [45/-45/0/0/0]s
+    10 plies, 1.250 mm, 2.000 kg/m²
+    No lighter stack passes.
+
+    First to fail: ply 2 (-45°), by matrix tension in "cruise", with a margin of +15.9%.
+    Cooling alone uses up to 52% of a ply's strength.
+
+    ply  angle   margin  likely failure  load case
+      1     45  +139.6%  matrix tension  cruise
+      2    -45   +15.9%  matrix tension  cruise     <- first
+      3      0  +114.1%  matrix shear    landing
+      4      0   +98.1%  matrix shear    landing
+      5      0   +82.5%  matrix shear    landing
+      6      0   +67.7%  matrix tension  landing
+      7      0   +54.3%  matrix tension  landing
+      8      0   +42.2%  matrix tension  landing
+      9    -45   +15.9%  matrix tension  cruise     <- first
+     10     45   +25.0%  matrix shear    landing
+
+    """
+  with_tool(() => {
+    expect run_command("-", input: job) == CommandResult { stdout: report }
+  })
+}
+
+test "an empty list of outer plies changes nothing" with scenarios {
+  (job, report) = (example_with_outer("", 3), panel_report.utf8_lossy())
+  with_tool(() => {
+    expect run_command("-", input: job) == CommandResult { stdout: report }
+  })
+}
+
+test "the outer plies may be the whole stack" with scenarios {
+  job = faced_job("-45, 45", `{"name": "taxi", "nx": 20, "nxy": 15}`)
+  report = """
+    Lightest passing stack found: [-45/45]s
+    4 plies, 0.500 mm, 0.800 kg/m²
+    No lighter stack passes.
+
+    First to fail: ply 1 (-45°), by matrix shear in "taxi", with a margin of +152.1%.
+    Cooling alone uses up to 43% of a ply's strength.
+
+    ply  angle   margin  likely failure  load case
+      1    -45  +152.1%  matrix shear    taxi       <- first
+      2     45  +213.6%  matrix shear    taxi
+      3     45  +213.6%  matrix shear    taxi
+      4    -45  +152.1%  matrix shear    taxi       <- first
+
+    """
+  with_tool(() => {
+    expect run_command("-", input: job) == CommandResult { stdout: report }
+  })
+}
+
+test "an outer ply at -90 is at 90, and there may be just a middle ply inside" with scenarios {
+  job = faced_job("-90, 0", `{"name": "pressure", "nx": 170, "ny": 30}`)
+  report = """
+    Lightest passing stack found: [90/0/(0)]s
+    5 plies, 0.625 mm, 1.000 kg/m²
+    No lighter stack passes.
+
+    First to fail: ply 1 (90°), by matrix tension in "pressure", with a margin of +1.8%.
+    Cooling alone uses up to 43% of a ply's strength.
+
+    ply  angle   margin  likely failure  load case
+      1     90    +1.8%  matrix tension  pressure   <- first
+      2      0  +121.9%  matrix tension  pressure
+      3      0  +121.9%  matrix tension  pressure
+      4      0  +121.9%  matrix tension  pressure
+      5     90    +1.8%  matrix tension  pressure   <- first
+
+    """
+  with_tool(() => {
+    expect run_command("-", input: job) == CommandResult { stdout: report }
+  })
+}
+
+test "outer plies stiffen a panel" with scenarios {
+  job = faced_job(
+    "0, 45, -45",
+    `{"name": "gust", "nx": -70, "nxy": 25}`,
+    `"max_run": 4, "panel": {"length_mm": 200, "width_mm": 80}`,
+  )
+  report = """
+    Lightest passing stack found: [0/45/-45/-45/90/45]s
+    12 plies, 1.500 mm, 2.400 kg/m²
+    No lighter stack passes.
+
+    Buckles in "gust", with a margin of +25.7%, before any ply fails.
+    First to fail: ply 1 (0°), by fiber compression in "gust", with a margin of +704.3%.
+    Cooling alone uses up to 43% of a ply's strength.
+
+    ply  angle    margin  likely failure     load case
+      1      0   +704.3%  fiber compression  gust       <- first
+      2     45   +792.4%  matrix shear       gust
+      3    -45   +785.6%  matrix shear       gust
+      4    -45   +785.6%  matrix shear       gust
+      5     90  +1639.3%  matrix shear       gust
+      6     45   +792.4%  matrix shear       gust
+      7     45   +792.4%  matrix shear       gust
+      8     90  +1639.3%  matrix shear       gust
+      9    -45   +785.6%  matrix shear       gust
+     10    -45   +785.6%  matrix shear       gust
+     11     45   +792.4%  matrix shear       gust
+     12      0   +704.3%  fiber compression  gust       <- first
+
+    """
+  with_tool(() => {
+    expect run_command("-", input: job) == CommandResult { stdout: report }
+  })
+}
+
+test "if no stack with the outer plies passes, the last line says why" with scenarios {
+  (outer, max_plies, reason) = each(
+    ("45, -45", 3, "The outer plies alone come to 4 plies."),
+    ("45, -45", 6, "The closest has 6 plies, and fails at 64% of its load"),
+    ("45, 45", 7, "A balanced stack with these outer plies needs at least 8 plies."),
+    ("0, 0, 0", 6, "With this max_run, these outer plies need more than 6 plies."),
+    ("30, -30", 200, "The outer plies include 30°, which isn't one of the permitted angles."),
+    (
+      "0, 0, 0, 0, 0",
+      200,
+      "None can be built from these angles and outer plies with this max_run.",
+    ),
+  )
+  job = faced_job(outer, `{"name": "pull", "nx": 400, "nxy": 20}`)
+  with_tool(() => {
+    result = run_command("- --max-plies {max_plies}", input: job)
+    expect result.exit_code == 1 and result.stdout == ""
+    expect result.stderr.starts_with("Found no passing stack of up to {max_plies} plies.\n{reason}")
+    expect result.stderr.lines().size == 2
+  })
+}
+
+test "an outer ply at 135 is refused" with scenarios {
+  job = faced_job("0, 135", `{"name": "pull", "nx": 400, "nxy": 20}`)
+  with_tool(() => {
+    expect run_command("-", input: job) == refusal(`"outer_plies[1]": must be from -90 to 90`)
+  })
+}
+
 test "bad input exits with 2" with scenarios {
   with_tool(() => {
     expect run_command("x")
