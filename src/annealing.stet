@@ -3,8 +3,10 @@
 // the core, which is the part of a half that's inside the outer plies.
 import random { Rng }
 import ./angles { Angle, is_slanted, opposite }
+import ./buckling { Plate }
 import ./candidates { Candidate, keep_stronger, possible_middles }
 import ./jobs { Job }
+import ./laminates { Laminate }
 import ./mixes { Share }
 import ./outer_plies
 
@@ -134,10 +136,23 @@ fn anneal(job: Job, families: [Angle], start: Candidate, edit rng: Rng) -> Candi
     // At first it may lose up to three plies' worth of strength in a step, and by the end nothing.
     tolerance = 3.0 * rng.float() * (1.0 - F64(step) / F64(steps)) / F64(ply_count)
     if next.load_factor < current.load_factor * (1.0 - tolerance) { continue }
+    if twists_further(job, next, current) { continue }
     current = next
   }
 
   best
+}
+
+// Outer plies that lean one way can make nearly every stack twist too much. Those all carry
+// nothing, so only their twist shows the way to the few that don't.
+fn twists_further(job: Job, next: Candidate, current: Candidate) -> Bool {
+  if job.rules.outer.is_empty() or not next.twists_too_much { return false }
+  twist(job, next) > twist(job, current)
+}
+
+fn twist(job: Job, candidate: Candidate) -> F64 {
+  panel = job.panel else panic("twist only counts if there's a panel")
+  Plate(panel, Laminate(job.material, candidate.stack).bending).twist
 }
 
 type Move = swap | shift | flip | replace_ply | replace_family

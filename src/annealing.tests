@@ -58,3 +58,10 @@ test "with outer plies, it finds a stack at each thickness where the model has o
     }
   }
 }
+
+test "it finds one of the few stacks that undo the twist of one-sided outer plies" {
+  loaded = with_outer(job_of([0, 45, -45, 90], 6, [pull(-1.0)], samples.carbon), [45; 6])
+  job = samples.with_panel(loaded, 100.0, 100.0)
+  found = best_found(job, each(44..=46), []) else panic("the rules allow a stack")
+  expect not model.twists_too_much(job, found.stack.plies)
+}
