@@ -191,6 +191,9 @@ fn best_order(job: Job, half_size: Int, middle: Angle?) -> Candidate? {
   var best: Candidate? = none, digits = List.filled(half_size - outer.size, 0)
   var half = outer + digits.map(digit => permitted[digit])
   loop {
+    invariant half.size == half_size and digits.size == half_size - outer.size
+    invariant every depth, angle in outer { half[depth] == angle }
+
     // Until a stack passes, every one that would is still to come.
     invariant every stack: Stack {
       if passes_around(job, stack, half_size, middle) and not is_strong_enough(best) {
@@ -199,6 +202,16 @@ fn best_order(job: Job, half_size: Int, middle: Angle?) -> Candidate? {
     }
 
     for at, digit in digits { half[outer.size + at] = permitted[digit] }
+    prove every stack: Stack {
+      if passes_around(job, stack, half_size, middle) and digits == digits_of(stack, job.rules) {
+        stack.plies == mirrored(half, middle)
+      }
+    } by {
+      digits_spell_half(stack, job.rules)
+      prove stack.half() == half
+      stacks.is_its_half_mirrored(stack)
+    }
+
     keep_stronger(edit best, Candidate.of(job, half, middle))
     prove every stack: Stack {
       if passes_around(job, stack, half_size, middle) and not is_strong_enough(best) {

@@ -106,3 +106,19 @@ proof fn arranged_order_passes(job: Job, stack: Stack, mix: [Share]) {
     }
   }
 }
+
+proof fn digits_spell_half(stack: Stack, rules: Rules) {
+  require obeys(stack.plies, rules)
+
+  spec digits = digits_of(stack, rules)
+  claim digits.size == stack.half().size - rules.outer.size
+    and is_in_base(digits, rules.angles.size)
+  claim every depth, angle in stack.half() {
+    angle
+      == if depth < rules.outer.size {
+        rules.outer[depth]
+      } else {
+        rules.angles[digits[depth - rules.outer.size]]
+      }
+  }
+}
