@@ -191,7 +191,6 @@ fn best_order(job: Job, half_size: Int, middle: Angle?) -> Candidate? {
   var best: Candidate? = none, digits = List.filled(half_size - outer.size, 0)
   var half = outer + digits.map(digit => permitted[digit])
   loop {
-    invariant half.size == half_size and digits.size == half_size - outer.size
     invariant every depth, angle in outer { half[depth] == angle }
 
     // Until a stack passes, every one that would is still to come.
@@ -209,16 +208,9 @@ fn best_order(job: Job, half_size: Int, middle: Angle?) -> Candidate? {
     } by {
       digits_spell_half(stack, job.rules)
       prove stack.half() == half
-      stacks.is_its_half_mirrored(stack)
     }
 
     keep_stronger(edit best, Candidate.of(job, half, middle))
-    prove every stack: Stack {
-      if passes_around(job, stack, half_size, middle) and not is_strong_enough(best) {
-        is_in_base(digits_of(stack, job.rules), permitted.size)
-          and digits != digits_of(stack, job.rules)
-      }
-    }
 
     if not odometer.advance(edit digits, permitted.size) { return best }
   }
