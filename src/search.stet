@@ -9,6 +9,7 @@ import ./designs { Design, approve, is_true_to, passes }
 import ./jobs { Job }
 import ./mixes { Share, is_order_of, is_well_formed }
 import ./odometer { is_in_base, will_reach }
+import ./outer_plies
 import ./stacks { Rules, Stack, has_same_plies, mirrored, obeys }
 
 // A thickness with more stacks to try than these is annealed. Each takes a fraction of a second.
@@ -84,6 +85,7 @@ fn forbids_thickness(rules: Rules, ply_count: Int) -> Bool {
   } by {
     middle_pair_is_a_run(stack)
     slanted_plies_come_in_fours(stack, rules.angles)
+    core_has_what_is_owed(stack, rules.outer, outer_plies.owed(rules.outer))
   }
 
   (rules.angles.size == 1 and ply_count > rules.max_run)
@@ -92,6 +94,7 @@ fn forbids_thickness(rules: Rules, ply_count: Int) -> Bool {
     or ply_count / 2 < rules.outer.size
     or not rules.outer.all(ply => rules.angles.has(ply))
     or not stacks.runs_fit(rules.outer, rules.max_run)
+    or ply_count / 2 - rules.outer.size < outer_plies.owed(rules.outer).size
 }
 
 fn best_stack(job: Job, ply_count: Int, method: Method, thinner: [Candidate]) -> Candidate? {

@@ -118,6 +118,13 @@ test "outer plies that aren't permitted, or make too long a run, rule out every 
   expect choose(job, 200) is Outcome { finding: :closest(none), ruled_out: 200 }
 }
 
+test "a thickness that's too thin to balance the outer plies is ruled out, and not annealed" {
+  job = with_outer(job_of([0, 45, -45, 90], 24, [pull(1.0)]), [45; 12])
+  outcome = choose(job, 200)
+  expect outcome.finding is :passing(design) and design.stack.plies.size == 48
+  expect outcome.ruled_out == 47
+}
+
 test "with outer plies, annealing starts no sooner than it does without them for a moment" {
   step = each(1, 5, 15, 45, 90)
   permitted: List<Angle> =

@@ -57,6 +57,42 @@ proof fn slanted_plies_pair_up(plies: [Angle]) {
   }
 }
 
+proof fn core_has_what_is_owed(stack: Stack, outer: [Angle], owed: [Angle]) {
+  require stacks.has_outer_plies(stack.plies, outer)
+  require every angle: Angle {
+    owed.count(ply => ply == angle) == outer_plies.shortfall(outer, angle)
+  }
+
+  claim outer.size + owed.size <= stack.half().size
+
+  half = stack.half()
+  core = half[outer.size..]
+  prove half == outer + core
+  stacks.is_its_half_mirrored(stack)
+  prove every angle: Angle {
+    owed.count(ply => ply == angle) <= core.count(ply => ply == angle)
+  } by {
+    stacks.has_as_many_opposite(stack, angle)
+    stacks.mirroring_doubles(half, stack.middle(), angle)
+    stacks.mirroring_doubles(half, stack.middle(), opposite(angle))
+  }
+
+  fewer_of_each_is_fewer(owed, core)
+}
+
+proof fn fewer_of_each_is_fewer(few: [Angle], many: [Angle]) {
+  require every angle: Angle {
+    few.count(ply => ply == angle) <= many.count(ply => ply == angle)
+  }
+
+  decreases few.size
+  claim few.size <= many.size
+
+  if few.first() is some(first) {
+    fewer_of_each_is_fewer(few.filter(ply => ply != first), many.filter(ply => ply != first))
+  }
+}
+
 proof fn orders_have_same_plies(stack: Stack, half: [Angle], mix: [Share]) {
   require is_order_of(stack.half(), mix), is_order_of(half, mix)
 
