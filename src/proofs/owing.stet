@@ -11,7 +11,4 @@ spec fn shortfall_after(plies: [Angle], laid: Angle, angle: Angle) -> Int {
 
 proof fn one_more_ply(plies: [Angle], laid: Angle, angle: Angle) {
   claim shortfall(plies + [laid], angle) == shortfall_after(plies, laid, angle)
-
-  prove opposite(opposite(laid)) == laid
-  prove (angle == opposite(laid)) == (laid == opposite(angle))
 }

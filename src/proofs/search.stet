@@ -73,8 +73,6 @@ proof fn core_has_what_is_owed(stack: Stack, outer: [Angle], owed: [Angle]) {
     owed.count(ply => ply == angle) <= core.count(ply => ply == angle)
   } by {
     stacks.has_as_many_opposite(stack, angle)
-    stacks.mirroring_doubles(half, stack.middle(), angle)
-    stacks.mirroring_doubles(half, stack.middle(), opposite(angle))
   }
 
   fewer_of_each_is_fewer(owed, core)
