@@ -37,12 +37,24 @@ Start from [examples/panel.json](examples/panel.json).
 | `ply` | One cured ply, with the units in the names. Direction 1 is along the fibers. `xt` and `xc` are the strengths along them in tension and compression, `yt` and `yc` across them, and `s` in shear. All five are positive. |
 | `angles` | The permitted angles, from -90 to 90 degrees, counterclockwise from x. List each slanted one with its opposite. |
 | `max_run` | The most plies of one angle in a row. |
+| `outer_plies` | Optional. The angles of the plies on both faces, from the face inward. See [Outer plies](#outer-plies). |
 | `cure_temperature_c` | The temperature at which the panel is free of stress. Neither the room nor any case may be hotter, since the resin would be soft. If the panel is post-cured hotter, give that temperature as its cure. |
 | `room_temperature_c` | What it cools to afterward. It's 20 if left out, so a cure below 20 needs it. |
 | `panel` | Optional. Its `length_mm` along x and its `width_mm` along y, both from 1 to 100000. Without it, buckling isn't judged. |
 | `load_cases` | Each has a `name`, and any of `nx`, `ny`, `nxy` in N/mm, `mx`, `my`, `mxy` in N·mm/mm, and `temperature_c`. A missing load is 0, and a missing temperature is the room's. Tension is positive, and a positive moment stretches ply 1. |
 
 A name has to pick out one case. Ignoring spaces at either end, it can't be empty, the same as another case's, or "cooling to room temperature", which the report already uses. It can't have a control character either. Otherwise names are compared exactly, so "Gust" and "gust" differ.
+
+## Outer plies
+If what goes on the faces is already settled, list it from the face inward:
+
+    "outer_plies": [45, -45]
+
+The stack then starts with just those plies, and ends with them in reverse. The search chooses what goes between, which may be nothing. The faces never share a ply, so this list means at least 4 plies. They're weighed, loaded and listed like any others. "Lightest", "No lighter stack passes" and "The closest" then speak only of stacks that have them.
+
+Each entry is a number from -90 to 90 with at most four decimal places, and -90 is the same as 90. An angle may come more than once, and an empty list is the same as none.
+
+The other rules still cover the whole stack. The outer plies needn't be balanced themselves, since the search adds the opposite plies inside. But each angle has to be in `angles`, and they count toward `max_run`. If that or `--max-plies` leaves no stack to try, nothing is found, and the last line says why.
 
 ## Buckling
 Thin panels buckle long before they crack. [examples/bay.json](examples/bay.json) is the job above with one more member, and it needs 28 plies in place of 9:
@@ -68,19 +80,19 @@ A case can buckle the panel if its `nx` or `ny` is negative, or its `nxy` isn't 
 **Limits.** These are estimates for thin, flat panels whose edges are all simply supported. They're cautious in shear on squarish panels, and can be several percent high for a stack near the twist limit.
 
 ## The search
-It tries one ply, then two, and so on, and prints the strongest stack that it finds at the first thickness that passes. If a case can buckle the panel, that's the one whose lesser factor, buckling or its weakest ply's, is greatest. If those tie within a billionth, the other factor decides. While there are few enough ways to choose the angles, it covers every stack. With 0, ±45 and 90, that's up to 19 plies if a case has a moment or can buckle the panel, and otherwise over 200. Beyond that it uses simulated annealing, and says that it may have missed a lighter stack. The same job always gives the same answer.
+It tries one ply, then two, and so on, and prints the strongest stack that it finds at the first thickness that passes. If a case can buckle the panel, that's the one whose lesser factor, buckling or its weakest ply's, is greatest. If those tie within a billionth, the other factor decides. While there are few enough ways to choose the angles, it covers every stack. With 0, ±45 and 90, that's up to 19 plies if a case has a moment or can buckle the panel, and otherwise over 200. With outer plies, it's up to 19 between them, whatever the loads. Beyond that it uses simulated annealing, and says that it may have missed a lighter stack. The same job always gives the same answer.
 
 Common jobs take from milliseconds to a few seconds. Permitting every whole degree, or needing hundreds of plies, can take a minute or more. So can a panel with a thousand load cases.
 
 ## What's proved, and what's tested
-A ply's *load factor* is how many times a case's load it can carry. Here a stack *passes* if it keeps the rules on its order and angles, and the computed load factor is at least 1 at both faces of every ply, in every load case, with the cooling stress included. If a case can buckle the job's panel, the stack's computed twist also has to be at most 0.2, and its computed buckling factor at least 1 in each such case. A factor that's short of 1 by at most 1e-13 counts as 1.
+A ply's *load factor* is how many times a case's load it can carry. Here a stack *passes* if it keeps the rules on its order and angles, has any outer plies that the job gives, and the computed load factor is at least 1 at both faces of every ply, in every load case, with the cooling stress included. If a case can buckle the job's panel, the stack's computed twist also has to be at most 0.2, and its computed buckling factor at least 1 in each such case. A factor that's short of 1 by at most 1e-13 counts as 1.
 
 **Proved, for every job:**
-- The search is given just the ply, angles, run limit, panel and load cases that were decoded from the file, and one more case for cooling to room temperature.
+- The search is given just the ply, angles, run limit, outer plies, panel and load cases that were decoded from the file, and one more case for cooling to room temperature.
 - No stack is judged at a temperature above its cure. A job is refused for its temperatures if the room or a case is hotter than the cure, and only then.
 - In a job that's reported on, no two cases have the same name, counting the cooling case and ignoring spaces at either end. No name is empty or has a control character. A job is refused for its names only if they break that rule.
-- Every stack that's proposed is exactly symmetric, has equal numbers of plies at opposite slanted angles, uses only permitted angles, and has no run over the limit, even across the middle. No stack that keeps those rules is refused as breaking them.
-- When the report says "No lighter stack passes", none does, in any order of any permitted angles. When it says "Above N plies, not every stack was tried", none of up to N plies passes. With no bending or buckling, the search tries just one order of each mix of plies, and that one passes if any does.
+- Every stack that's proposed is exactly symmetric, has equal numbers of plies at opposite slanted angles, uses only permitted angles, and has no run over the limit, even across the middle. It has the outer plies on both faces, in their order, and the faces share none. No stack that keeps those rules is refused as breaking them.
+- When the report says "No lighter stack passes", none does, in any order of any permitted angles between the outer plies. When it says "Above N plies, not every stack was tried", none of up to N plies passes. With no bending, buckling or outer plies, the search tries just one order of each mix of plies, and that one passes if any does.
 - The load factor that's worked out for a ply is its least, over both faces and all the cases. The load case and the manner of failure that go with it are the ones computed for that least factor.
 - No ply has a lower load factor than the one that "First to fail" names. That also goes for the ply that's named when nothing passes.
 - The buckling factor that's worked out for a stack is the least over the cases that can buckle the panel, and the case that goes with it has that factor, to within 1e-13 of it. The report says "No load case can buckle the panel" only if none can.
@@ -94,5 +106,5 @@ A ply's *load factor* is how many times a case's load it can carry. Here a stack
 **Only tested:**
 - The mechanics: the stiffness matrices, the cooling stress, the load factor that a stress gives, and the name of the manner of failure. They're compared with textbook values, and with a separate model on generated stacks, loads and plies. The plies are variations on two kinds of carbon, on glass, and on one that's stronger across its fibers than along them. Plies of extreme proportions are only tested alone, against the exact answer.
 - The twist and a case's buckling factor, including that no number of half-waves buckles the panel sooner. They're compared with textbook values, and with a model that tries every shape that could matter, on generated stacks, loads and panels of 15 to 350 mm. Extreme panels and loads are tested against exact answers and a few other shapes.
-- That the search does find a stack, that it's the strongest of its weight, and that a thickness with no stacks isn't annealed. Generated jobs with up to three load cases are compared with trying every stack of up to 12 plies in the model, or 11 with a panel. Annealing promises no best answer, and is compared with trying every order on a few fixed jobs.
-- Decoding the JSON, the other reasons for refusing a job, which member a refusal names, and printing the report, including the table's `<- first` marks. Generated jobs are run through the command, and the printed stack, weight, margins, cases and manners of failure are read back and held to the model. So is the message when nothing passes, and the setting that it blames if no stack can be built. What's said about buckling is read back too, including "before any ply fails", which of several tied cases is named, and that every stack twists too much.
+- That the search does find a stack, that it's the strongest of its weight, and that a thickness with no stacks isn't annealed, unless only `max_run` keeps it from holding the outer plies. Generated jobs with up to three load cases are compared with trying every stack of up to 12 plies in the model, or 11 with a panel, or 9 between up to three outer plies on each face. Annealing promises no best answer, and is compared with trying every order on a few fixed jobs.
+- Decoding the JSON, the other reasons for refusing a job, which member a refusal names, and printing the report, including the table's `<- first` marks. Generated jobs are run through the command, and the printed stack, weight, margins, cases and manners of failure are read back and held to the model. So is the message when nothing passes, and the setting that it blames if no stack can be built, with or without outer plies. What's said about buckling is read back too, including "before any ply fails", which of several tied cases is named, and that every stack twists too much.

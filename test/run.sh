@@ -68,6 +68,19 @@ expect_exit 0 timeout 30 "$PROGRAM" job.json
 expect_text out '60 plies, 7.500 mm'
 expect_text out 'before any ply fails'
 
+# So is one with outer plies, whether they're few or many, and even if they lean one way.
+for outer in 45/-45 45/45/45/0/45 45/-45/0/90/45/-45/0/90/45/-45/0/90/45/-45/0/90/45/-45/0/90; do
+  write_job '0, 45, -45, 90' '{"name": "a", "nx": -800, "nxy": 250}' \
+    '"panel": {"length_mm": 900, "width_mm": 320}, "outer_plies": ['"$(echo $outer | tr / ,)]"
+  expect_exit 0 timeout 30 "$PROGRAM" job.json
+  expect_text out "stack found: [$outer/"
+done
+
+# A very long list of outer plies is counted, and not searched.
+write_job '0, 90' '{"name": "a"}' '"outer_plies": ['"$(yes 0,90 | head -n 100000 | paste -sd,)]"
+expect_exit 1 timeout 30 "$PROGRAM" job.json
+expect_text err 'The outer plies alone come to 400,000 plies.'
+
 # The longest and narrowest panel buckles in millions of half-waves.
 write_job '0, 90' '{"name": "a", "nx": -0.01, "ny": 2}' \
   '"panel": {"length_mm": 100000, "width_mm": 1}'
