@@ -85,26 +85,32 @@ It tries one ply, then two, and so on, and prints the strongest stack that it fi
 Common jobs take from milliseconds to a few seconds. Permitting every whole degree, or needing hundreds of plies, can take a minute or more. So can a panel with a thousand load cases.
 
 ## What's proved, and what's tested
-A ply's *load factor* is how many times a case's load it can carry. Here a stack *passes* if it keeps the rules on its order and angles, has any outer plies that the job gives, and the computed load factor is at least 1 at both faces of every ply, in every load case, with the cooling stress included. If a case can buckle the job's panel, the stack's computed twist also has to be at most 0.2, and its computed buckling factor at least 1 in each such case. A factor that's short of 1 by at most 1e-13 counts as 1.
+A ply's *load factor* is how many times a case's load it can carry. Here a stack *passes* if:
+- It's symmetric and balanced, and keeps to your angles, run limit and outer plies.
+- The computed load factor is at least 1 at both faces of every ply, in every load case, with the cooling stress included.
+- In each case that can buckle your panel, the computed buckling factor is at least 1, and the computed twist is at most 0.2.
+
+A factor that's short of 1 by at most 1e-13 counts as 1.
 
 **Proved, for every job:**
 - The search is given just the ply, angles, run limit, outer plies, panel and load cases that were decoded from the file, and one more case for cooling to room temperature.
 - No stack is judged at a temperature above its cure. A job is refused for its temperatures if the room or a case is hotter than the cure, and only then.
 - In a job that's reported on, no two cases have the same name, counting the cooling case and ignoring spaces at either end. No name is empty or has a control character. A job is refused for its names only if they break that rule.
 - Every stack that's proposed is exactly symmetric, has equal numbers of plies at opposite slanted angles, uses only permitted angles, and has no run over the limit, even across the middle. It has the outer plies on both faces, in their order, and the faces share none. No stack that keeps those rules is refused as breaking them.
-- When the report says "No lighter stack passes", none does, in any order of any permitted angles between the outer plies. When it says "Above N plies, not every stack was tried", none of up to N plies passes. With no bending, buckling or outer plies, the search tries just one order of each mix of plies, and that one passes if any does.
-- The load factor that's worked out for a ply is its least, over both faces and all the cases. The load case and the manner of failure that go with it are the ones computed for that least factor.
+- When the report says "No lighter stack passes", none does, in any order of any permitted angles between the outer plies. When it says "Above N plies, not every stack was tried", none of up to N plies passes.
+- Each ply is given its least load factor, over both its faces and all the cases, with the case and the manner of failure that belong to that factor.
 - No ply has a lower load factor than the one that "First to fail" names. That also goes for the ply that's named when nothing passes.
-- The buckling factor that's worked out for a stack is the least over the cases that can buckle the panel, and the case that goes with it has that factor, to within 1e-13 of it. The report says "No load case can buckle the panel" only if none can.
+- A stack is given its least buckling factor, over the cases that can buckle the panel. The case that's named has that factor, apart from rounding. The report says "No load case can buckle the panel" only if none can.
 - A ply whose computed cooling stress alone meets the failure criterion never passes.
 - A margin of up to 9999% is rounded down to a whole tenth of a percent, apart from a float's last digits.
 
-**Checked on every run, by a check that's proved:** a stack is proposed only if it passes. That check accepts every stack that passes, and no other.
+**Checked on every run:** a stack is proposed only if it passes. That last check is proved to accept every stack that passes, and no other.
 
 **Where the proofs stop:** they're about the load factors, buckling factors and twist as they're computed in floating point, and don't show that those are right. They start once the JSON has been decoded, and end before numbers are put into text. They cover runs that finish, and don't rule out a crash or a long wait.
 
 **Only tested:**
 - The mechanics: the stiffness matrices, the cooling stress, the load factor that a stress gives, and the name of the manner of failure. They're compared with textbook values, and with a separate model on generated stacks, loads and plies. The plies are variations on two kinds of carbon, on glass, and on one that's stronger across its fibers than along them. Plies of extreme proportions are only tested alone, against the exact answer.
 - The twist and a case's buckling factor, including that no number of half-waves buckles the panel sooner. They're compared with textbook values, and with a model that tries every shape that could matter, on generated stacks, loads and panels of 15 to 350 mm. Extreme panels and loads are tested against exact answers and a few other shapes.
-- That the search does find a stack, that it's the strongest of its weight, and that a thickness with no stacks isn't annealed, unless only `max_run` keeps it from holding the outer plies. Generated jobs with up to three load cases are compared with trying every stack of up to 12 plies in the model, or 11 with a panel, or 9 between up to three outer plies on each face. Annealing promises no best answer, and is compared with trying every order on a few fixed jobs.
+- How thick a stack can be before the search stops trying every one, and warns of that.
+- That the search does find a stack, that it's the strongest of its weight, and that "The closest" is the strongest of those that fail. Generated jobs with up to three load cases are compared with trying every stack of up to 12 plies in the model, or 11 with a panel, or 9 between up to three outer plies on each face. Annealing promises no best answer, and is compared with trying every order on a few fixed jobs.
 - Decoding the JSON, the other reasons for refusing a job, which member a refusal names, and printing the report, including the table's `<- first` marks. Generated jobs are run through the command, and the printed stack, weight, margins, cases and manners of failure are read back and held to the model. So is the message when nothing passes, and the setting that it blames if no stack can be built, with or without outer plies. What's said about buckling is read back too, including "before any ply fails", which of several tied cases is named, and that every stack twists too much.
