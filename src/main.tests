@@ -671,6 +671,79 @@ test "outer plies stiffen a panel" with scenarios {
   })
 }
 
+// A full solution of the best stack of 11 plies buckles at 92% of this load.
+test "a long panel in compression and shear gets enough plies not to buckle" with scenarios {
+  job = faced_job(
+    "45, 0, -45, 90",
+    `{"name": "gust", "nx": -18, "nxy": 9}`,
+    `"max_run": 3, "panel": {"length_mm": 1500, "width_mm": 150}`,
+  )
+  report = """
+    Lightest passing stack found: [45/0/-45/90/-45/45]s
+    12 plies, 1.500 mm, 2.400 kg/m²
+    No lighter stack passes.
+
+    Buckles in "gust", with a margin of +10.8%, before any ply fails.
+    First to fail: ply 2 (0°), by fiber compression in "gust", with a margin of +3028.0%.
+    Cooling alone uses up to 43% of a ply's strength.
+
+    ply  angle    margin  likely failure     load case
+      1     45  +3354.4%  matrix shear       gust
+      2      0  +3028.0%  fiber compression  gust       <- first
+      3    -45  +3216.7%  matrix shear       gust
+      4     90  +5200.2%  matrix shear       gust
+      5    -45  +3216.7%  matrix shear       gust
+      6     45  +3354.4%  matrix shear       gust
+      7     45  +3354.4%  matrix shear       gust
+      8    -45  +3216.7%  matrix shear       gust
+      9     90  +5200.2%  matrix shear       gust
+     10    -45  +3216.7%  matrix shear       gust
+     11      0  +3028.0%  fiber compression  gust       <- first
+     12     45  +3354.4%  matrix shear       gust
+
+    """
+  with_tool(() => {
+    expect run_command("-", input: job) == CommandResult { stdout: report }
+  })
+}
+
+// A full solution of the best stack of 12 plies buckles at 99% of this load.
+test "a panel in compression alone gets enough plies not to buckle" with scenarios {
+  job = faced_job(
+    "45",
+    `{"name": "gust", "nx": -8.9}`,
+    `"max_run": 3, "panel": {"length_mm": 600, "width_mm": 300}`,
+  )
+  report = """
+    Lightest passing stack found: [45/-45/-45/45/-45/45/(0)]s
+    13 plies, 1.625 mm, 2.600 kg/m²
+    No lighter stack passes.
+
+    Buckles in "gust", with a margin of +21.2%, before any ply fails.
+    First to fail: ply 7 (0°), by matrix tension in "gust", with a margin of +3701.2%.
+    Cooling alone uses up to 43% of a ply's strength.
+
+    ply  angle    margin  likely failure  load case
+      1     45  +3793.3%  matrix shear    gust
+      2    -45  +3793.3%  matrix shear    gust
+      3    -45  +3793.3%  matrix shear    gust
+      4     45  +3793.3%  matrix shear    gust
+      5    -45  +3793.3%  matrix shear    gust
+      6     45  +3793.3%  matrix shear    gust
+      7      0  +3701.2%  matrix tension  gust       <- first
+      8     45  +3793.3%  matrix shear    gust
+      9    -45  +3793.3%  matrix shear    gust
+     10     45  +3793.3%  matrix shear    gust
+     11    -45  +3793.3%  matrix shear    gust
+     12    -45  +3793.3%  matrix shear    gust
+     13     45  +3793.3%  matrix shear    gust
+
+    """
+  with_tool(() => {
+    expect run_command("-", input: job) == CommandResult { stdout: report }
+  })
+}
+
 test "if no stack with the outer plies passes, the last line says why" with scenarios {
   (outer, max_plies, reason) = each(
     ("45, -45", 3, "The outer plies alone come to 4 plies."),
