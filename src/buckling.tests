@@ -1,6 +1,7 @@
 import ./laminates { Laminate }
 import ./materials { Material }
 import ./model
+import ./ritz
 import ./samples { Directions, Drawn, DrawnPanel, DrawnPly, drawn_stack, stack_of }
 
 // D11 and D22 are 1. With a torsion of 1, it's like a sheet of metal.
@@ -15,6 +16,10 @@ fn even_stiffness(torsion: F64) -> Matrix {
     y: Vector { x: coupling, y: 1.0 },
     xy: Vector { xy: (torsion - coupling) / 2.0 },
   }
+}
+
+fn rows_of(matrix: Matrix) -> List<[F64; 3]> {
+  [matrix.x, matrix.y, matrix.xy].map(row => [row.x, row.y, row.xy])
 }
 
 test "a sheet of metal has the textbook's buckling coefficients" {
@@ -47,10 +52,9 @@ test "the factor matches the model's at any torsion" (panel: DrawnPanel, case: D
   forces = case.load(1.0, 0.0).forces
   for torsion in [-0.9999, -0.99, -0.8, -0.3, 0.0, 0.4, 1.0, 1.1, 2.9, 6.0] {
     bending = even_stiffness(torsion)
-    d = [bending.x, bending.y, bending.xy].map(row => [row.x, row.y, row.xy])
     expect model.agree(
       Plate(panel.panel(), bending).load_factor(forces),
-      model.buckling_factor(d, panel.panel(), forces),
+      model.buckling_factor(rows_of(bending), panel.panel(), forces),
     )
   }
 }
@@ -101,4 +105,27 @@ test "the ends of the ranges give a factor that no shape undercuts" {
       expect shapes.all(other => min(factor, 1e100) <= other * (1.0 + 1e-6))
     }
   }
+}
+
+test "the full solution has the textbook's coefficients for a sheet of metal" {
+  (length, forces, coefficient) = each(
+    (150.0, Vector { x: -1.0 }, 4.34),
+    (100.0, Vector { x: -1.0, y: 1.0 }, 8.33),
+    (100.0, Vector { xy: 1.0 }, 9.33),
+    (200.0, Vector { xy: -1.0 }, 6.55),
+  )
+  (d, panel) = (rows_of(even_stiffness(1.0)), Panel { length_mm: length, width_mm: 100.0 })
+  critical = forces.scaled(coefficient * pi * pi / 1e4)
+  expect ritz.stays_flat(d, panel, critical.scaled(0.995))
+  expect not ritz.stays_flat(d, panel, critical.scaled(1.005))
+}
+
+// These shares are from a solution by polynomials.
+test "in the full solution, a stack that twists buckles sooner in shear one way than the other" {
+  d = model.bending_stiffness(samples.carbon, stack_of([45, 0, -45, 90, 90], 0).plies)
+  panel = Panel { length_mm: 1500.0, width_mm: 150.0 }
+  (shear, share) = each((9.0, 0.92), (-9.0, 1.23))
+  forces = Vector { x: -18.0, xy: shear }
+  expect ritz.stays_flat(d, panel, forces.scaled(share - 0.01))
+  expect not ritz.stays_flat(d, panel, forces.scaled(share + 0.01))
 }

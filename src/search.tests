@@ -2,6 +2,7 @@ import ./angles { Angle }
 import ./laminates { Load }
 import ./matrices { Vector }
 import ./model
+import ./ritz
 import ./samples {
   Drawn, DrawnJob, DrawnPanel, OuterChoices, SmallRun, job_of, pull, with_outer, with_panel,
 }
@@ -103,6 +104,23 @@ test "with outer plies, the choice is the model's lightest stack that has them, 
   set_time_limit(120s)
   job = Job { ..drawn.job(), panel: panel?.panel() }
   expect_models_choice(samples.with_drawn_outer(job, outer), 2 * outer.size + 9)
+}
+
+// The model has the same buckling formulas as the code, so it can't tell if they're too hopeful.
+test "in a full solution of its plate, a proposed panel has all of its buckling margin" (
+  drawn: DrawnJob,
+  outer: OuterChoices?,
+  panel: DrawnPanel,
+) {
+  set_time_limit(120s)
+  plain = Job { ..drawn.job(), panel: panel.panel() }
+  job = if outer is some(choices) { samples.with_drawn_outer(plain, choices) } else { plain }
+  :passing(design) = choose(job, 2 * job.rules.outer.size + 11).finding else return
+  :buckles(onset) = design.stability else return
+  d = model.bending_stiffness(job.material, design.stack.plies)
+  for case in job.cases {
+    expect ritz.stays_flat(d, panel.panel(), case.load.forces.scaled(onset.load_factor * 0.999))
+  }
 }
 
 test "the plies between the outer ones balance them and break up their runs, or there are none" {
