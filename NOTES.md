@@ -13,7 +13,7 @@
 7. I'm told that nothing lighter passes only if that's so, in any order of the plies between my outer ones.
 8. No stack is ever judged at a temperature above its cure.
 9. A name in the report picks out exactly one load case.
-10. A stack that's proposed for a panel doesn't buckle in any load case, in any number of half-waves. If any case can buckle the panel, the stack's twist is at most 0.2.
+10. A stack that's proposed for a panel doesn't buckle in any load case, however many there are, in any number of half-waves. That's judged by the formulas' factor times 0.95·(1 − twist), which is the buckling factor everywhere. If any case can buckle the panel, the stack's twist is at most 0.2.
 11. Buckling has no effect on the answer to a job without a panel, or on how long it takes.
 12. Every proposed stack has my outer plies on both faces, in my order from the face inward. The two faces never share a ply.
 13. Outer plies have no effect on the answer to a job without them, or on how long it takes.

@@ -68,16 +68,16 @@ Lightest passing stack found: [45/-45/45/-45/-45/-45/45/45/45/-45/45/-45/90/0]s
 28 plies, 3.500 mm, 5.600 kg/m²
 Above 19 plies, not every stack was tried, so one may have been missed.
 
-Buckles in "landing", with a margin of +7.5%, before any ply fails.
+Buckles in "landing", with a margin of +2.1%, before any ply fails.
 First to fail: ply 13 (90°), by matrix tension in "cruise", with a margin of +36.8%.
 Cooling alone uses up to 60% of a ply's strength.
 ```
 
 A case can buckle the panel if its `nx` or `ny` is negative, or its `nxy` isn't 0. Moments and cooling don't count. If no case can, the report says so, and the stack is the same as without a panel. Otherwise a stack needs two more things to pass:
-- **A buckling factor of at least 1 in every case.** That's how many times the case's load buckles the panel. It's the f with f/C + (f/S)² = 1, where C is the factor for `nx` and `ny`, in the worst numbers of half-waves, and S is the factor for `nxy` on an endless strip, times one minus the twist.
-- **A twist of at most 0.2.** Twist is the greater of |D16|/(D11³·D22)^¼ and |D26|/(D11·D22³)^¼, where D is the bending stiffness. The formulas can't judge a stack that twists more as it bends.
+- **A buckling factor of at least 1 in every case.** That's how many times the case's load the panel is trusted to carry. It's 0.95·(1 − T)·f, where T is the twist, and f solves f/C + (f/S)² = 1. C is the factor for `nx` and `ny`, in the worst numbers of half-waves, and S is the factor for `nxy` on an endless strip, times (1 − T).
+- **A twist of at most 0.2.** Twist is the greater of |D16|/(D11³·D22)^¼ and |D26|/(D11·D22³)^¼, where D is the bending stiffness. The formulas can't judge a stack that twists more as it bends. Any compression or shear brings in this limit, however small it is, so round such traces in exported loads to 0.
 
-**Limits.** These are estimates for thin, flat panels whose edges are all simply supported. They're cautious in shear on squarish panels, and can be several percent high for a stack near the twist limit.
+**Limits.** The buckling factor is still an estimate, for thin, flat panels whose edges are all simply supported. The reduction by 0.95·(1 − T) covers the formulas' error, so it's no safety factor for your loads. The formulas are cautious in shear on squarish panels.
 
 ## The search
 It tries one ply, then two, and so on, and prints the strongest stack that it finds at the first thickness that passes. If a case can buckle the panel, that's the one whose lesser factor, buckling or its weakest ply's, is greatest. If those tie within a billionth, the other factor decides. While there are few enough ways to choose the angles, it covers every stack. With 0, ±45 and 90, that's up to 19 plies if a case has a moment or can buckle the panel, and otherwise over 200. With outer plies, it's up to 19 between them, whatever the loads. Beyond that it uses simulated annealing, and says that it may have missed a lighter stack. The same job always gives the same answer.
@@ -110,7 +110,7 @@ A factor that's short of 1 by at most 1e-13 counts as 1.
 
 **Only tested:**
 - The mechanics: the stiffness matrices, the cooling stress, the load factor that a stress gives, and the name of the manner of failure. They're compared with textbook values, and with a separate model on generated stacks, loads and plies. The plies are variations on two kinds of carbon, on glass, and on one that's stronger across its fibers than along them. Plies of extreme proportions are only tested alone, against the exact answer.
-- The twist and a case's buckling factor, including that no number of half-waves buckles the panel sooner. They're compared with textbook values, and with a model that tries every shape that could matter, on generated stacks, loads and panels of 15 to 350 mm. Extreme panels and loads are tested against exact answers and a few other shapes.
+- The twist and a case's buckling factor, including that no number of half-waves buckles the panel sooner. They're compared with textbook values, and with a model that tries every shape that could matter, on generated stacks, loads and panels of 15 to 350 mm. Extreme panels and loads are tested against exact answers and a few other shapes. The panels that are proposed for generated jobs also have to keep their whole margin in a Rayleigh-Ritz solution of the thin plate, which uses none of those formulas.
 - How thick a stack can be before the search stops trying every one, and warns of that.
 - That the search does find a stack, that it's the strongest of its weight, and that "The closest" is the strongest of those that fail. Generated jobs with up to three load cases are compared with trying every stack of up to 12 plies in the model, or 11 with a panel, or 9 between up to three outer plies on each face. Annealing promises no best answer, and is compared with trying every order on a few fixed jobs.
 - Decoding the JSON, the other reasons for refusing a job, which member a refusal names, and printing the report, including the table's `<- first` marks. Generated jobs are run through the command, and the printed stack, weight, margins, cases and manners of failure are read back and held to the model. So is the message when nothing passes, and the setting that it blames if no stack can be built, with or without outer plies. What's said about buckling is read back too, including "before any ply fails", which of several tied cases is named, and that every stack twists too much.

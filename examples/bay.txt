@@ -2,7 +2,7 @@ Lightest passing stack found: [45/-45/45/-45/-45/-45/45/45/45/-45/45/-45/90/0]s
 28 plies, 3.500 mm, 5.600 kg/m²
 Above 19 plies, not every stack was tried, so one may have been missed.
 
-Buckles in "landing", with a margin of +7.5%, before any ply fails.
+Buckles in "landing", with a margin of +2.1%, before any ply fails.
 First to fail: ply 13 (90°), by matrix tension in "cruise", with a margin of +36.8%.
 Cooling alone uses up to 60% of a ply's strength.
 

@@ -11,6 +11,9 @@ pub data Panel { length_mm: Span, width_mm: Span }
 // These formulas leave out how bending twists a stack, so they can't judge one that twists more.
 pub const max_twist = 0.2
 
+// They're too hopeful even below that, so only this share of their factor counts, less for twist.
+const trusted_share = 0.95
+
 pub fn can_buckle(forces: Vector) -> Bool { is_compressive(forces) or forces.xy != 0.0 }
 
 fn is_compressive(forces: Vector) -> Bool { forces.x < 0.0 or forces.y < 0.0 }
@@ -35,8 +38,8 @@ pub fn Plate.new(panel: Panel, bending: Matrix) -> Plate {
   Plate { x, y, torsion, twist }
 }
 
-// Returns how many times these forces the plate carries before it buckles. That only means
-// something if its twist is at most max_twist.
+// Returns how many times these forces the plate can be trusted to carry before it buckles. That
+// only means something if its twist is at most max_twist.
 pub fn Plate.load_factor(self, forces: Vector) -> F64 {
   claim result >= 0.0
 
@@ -45,7 +48,8 @@ pub fn Plate.load_factor(self, forces: Vector) -> F64 {
   shear = forces.xy.abs() / (strip * (1.0 - @twist))
 
   // This solves f·compression + (f·shear)² = 1, even if either is 0.
-  computed = 2.0 / (compression + compression.hypot(2.0 * shear))
+  ideal = 2.0 / (compression + compression.hypot(2.0 * shear))
+  computed = ideal * trusted_share * (1.0 - @twist)
   if not (computed >= 0.0) {
     panic("the ranges of a job's numbers keep the stiffnesses finite")
   }

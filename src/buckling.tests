@@ -22,7 +22,7 @@ fn rows_of(matrix: Matrix) -> List<[F64; 3]> {
   [matrix.x, matrix.y, matrix.xy].map(row => [row.x, row.y, row.xy])
 }
 
-test "a sheet of metal has the textbook's buckling coefficients" {
+test "a sheet of metal has 95% of the textbook's buckling coefficients" {
   (length, forces, coefficient) = each(
     (100.0, Vector { x: -1.0 }, 4.0),
     (50.0, Vector { x: -1.0 }, 6.25),
@@ -32,20 +32,20 @@ test "a sheet of metal has the textbook's buckling coefficients" {
     (100_000.0, Vector { xy: -1.0 }, 5.338),
   )
   factor = even_plate(length, 100.0).load_factor(forces)
-  expect (factor * 1e4 / (pi * pi) - coefficient).abs() < 0.001
+  expect (factor / 0.95 * 1e4 / (pi * pi) - coefficient).abs() < 0.001
 }
 
 // An endless strip under a push of 1 and a pull of t across it has a coefficient of 4·(1 + t).
 test "there's no limit on the number of half-waves, in either direction" {
   tension = each(0.0, 3.0, 1e12, 1e40)
-  exact = 4.0 * (1.0 + tension) * pi * pi
+  exact = 0.95 * 4.0 * (1.0 + tension) * pi * pi
   expect model.agree(even_plate(1e5, 1.0).load_factor(Vector { x: -1.0, y: tension }), exact)
   expect model.agree(even_plate(1.0, 1e5).load_factor(Vector { x: tension, y: -1.0 }), exact)
 }
 
 test "with negative torsion, a plate can buckle in many half-waves both ways" {
   (plate, push) = (even_plate(130.0, 70.0, -0.999_999), Vector { x: -1.0 })
-  expect model.agree(plate.load_factor(push), plate.wave_factor(push, 13.0, 7.0))
+  expect model.agree(plate.load_factor(push), 0.95 * plate.wave_factor(push, 13.0, 7.0))
 }
 
 test "the factor matches the model's at any torsion" (panel: DrawnPanel, case: Drawn) {
@@ -74,7 +74,7 @@ test "a stack's twist and factor match the model's" (
 }
 
 test "a load that's exactly what a plate can carry has a factor of 1, and a trace more doesn't" {
-  (plate, critical) = (even_plate(100.0, 100.0), Vector { x: -4.0 * pi * pi / 1e4 })
+  (plate, critical) = (even_plate(100.0, 100.0), Vector { x: -0.95 * 4.0 * pi * pi / 1e4 })
   expect plate.load_factor(critical.scaled(1.0 + 5e-14)) == 1.0
   expect plate.load_factor(critical.scaled(1.0 + 2e-13)) < 1.0
 }
@@ -102,7 +102,7 @@ test "the ends of the ranges give a factor that no shape undercuts" {
 
       // Factors over 1e100 may overflow.
       shapes = counts.flat_map(m => counts.map(n => plate.wave_factor(forces, m, n)))
-      expect shapes.all(other => min(factor, 1e100) <= other * (1.0 + 1e-6))
+      expect shapes.all(other => min(factor, 1e100) <= 0.95 * other * (1.0 + 1e-6))
     }
   }
 }

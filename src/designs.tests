@@ -87,12 +87,12 @@ fn stability_of(job: Job, stack: Stack) -> Stability {
 }
 
 // By hand, it buckles in one half-wave each way, at π²·(Q11 + 2·Q12 + 4·Q66 + Q22)·h³ / (12·b²),
-// which is 2.3299 N/mm.
+// which is 2.3299 N/mm. 95% of that is 2.2134.
 test "a stack whose plies survive is refused if any case buckles its panel" {
   (stack, tension) = (stack_of([0, 0]), pull(100.0))
-  expect approve(job_of([0], 4, [tension, pull(-2.34)]), stack) is not none
-  expect approve(with_panel(job_of([0], 4, [tension, pull(-2.34)]), 100.0, 100.0), stack) is none
-  expect approve(with_panel(job_of([0], 4, [tension, pull(-2.32)]), 100.0, 100.0), stack)
+  expect approve(job_of([0], 4, [tension, pull(-2.22)]), stack) is not none
+  expect approve(with_panel(job_of([0], 4, [tension, pull(-2.22)]), 100.0, 100.0), stack) is none
+  expect approve(with_panel(job_of([0], 4, [tension, pull(-2.21)]), 100.0, 100.0), stack)
     is not none
 }
 

@@ -372,7 +372,7 @@ test "a long panel buckles in many half-waves" with scenarios {
     7 plies, 0.875 mm, 1.400 kg/m²
     No lighter stack passes.
 
-    Buckles in "push", with a margin of +27.3%, before any ply fails.
+    Buckles in "push", with a margin of +20.9%, before any ply fails.
     First to fail: ply 1 (0°), by matrix tension in "push", with a margin of +465.5%.
     Cooling alone uses up to 42% of a ply's strength.
 
@@ -401,24 +401,25 @@ test "a panel under compression and shear gets an order that doesn't twist too m
       + `{"name": "gust", "nx": -60, "nxy": 55, "mx": 5, "temperature_c": -20}`,
   )
   report = """
-    Lightest passing stack found: [45/-45/-45/45/(90)]s
-    9 plies, 1.125 mm, 1.800 kg/m²
+    Lightest passing stack found: [45/-45/-45/90/45]s
+    10 plies, 1.250 mm, 2.000 kg/m²
     No lighter stack passes.
 
-    Buckles in "gust", with a margin of +2.7%, before any ply fails.
-    First to fail: ply 8 (-45°), by matrix shear in "gust", with a margin of +115.2%.
-    Cooling alone uses up to 59% of a ply's strength.
+    Buckles in "gust", with a margin of +34.7%, before any ply fails.
+    First to fail: ply 9 (-45°), by matrix shear in "gust", with a margin of +200.3%.
+    Cooling alone uses up to 58% of a ply's strength.
 
     ply  angle   margin  likely failure  load case
-      1     45  +440.1%  matrix shear    taxi
-      2    -45  +374.9%  matrix shear    gust
-      3    -45  +296.0%  matrix shear    gust
-      4     45  +299.8%  matrix shear    gust
-      5     90  +676.9%  matrix shear    gust
-      6     45  +205.5%  matrix shear    gust
-      7    -45  +136.9%  matrix shear    gust
-      8    -45  +115.2%  matrix shear    gust       <- first
-      9     45  +125.3%  matrix shear    gust
+      1     45  +570.7%  matrix shear    taxi
+      2    -45  +493.3%  matrix shear    gust
+      3    -45  +422.0%  matrix shear    gust
+      4     90  +747.1%  matrix shear    gust
+      5     45  +370.5%  matrix shear    gust
+      6     45  +325.1%  matrix shear    gust
+      7     90  +691.8%  matrix shear    gust
+      8    -45  +223.4%  matrix shear    gust
+      9    -45  +200.3%  matrix shear    gust       <- first
+     10     45  +206.4%  matrix shear    gust
 
     """
   with_tool(() => {
@@ -438,7 +439,7 @@ test "a ply can fail before the panel buckles" with scenarios {
     13 plies, 1.625 mm, 2.600 kg/m²
     No lighter stack passes.
 
-    Buckles in "suction", with a margin of +2220.8%.
+    Buckles in "suction", with a margin of +2104.8%.
     First to fail: ply 3 (90°), by matrix tension in "pressure", with a margin of +7.3%.
     Cooling alone uses up to 43% of a ply's strength.
 
@@ -470,7 +471,7 @@ test "shear buckles a panel that's wider than it's long, even in tension" with s
     7 plies, 0.875 mm, 1.400 kg/m²
     No lighter stack passes.
 
-    Buckles in "shear", with a margin of +36.7%, before any ply fails.
+    Buckles in "shear", with a margin of +29.8%, before any ply fails.
     First to fail: ply 3 (90°), by matrix shear in "shear", with a margin of +101.9%.
     Cooling alone uses up to 43% of a ply's strength.
 
@@ -516,7 +517,7 @@ test "if the closest stack buckles first, that's what is said of it" with scenar
   job = panel_job("0, 90", 430.0, 50.0, `{"name": "push", "nx": -50, "ny": 20}`)
   message = """
     Found no passing stack of up to 6 plies.
-    The closest has 6 plies, and buckles at 80% of its load in "push".
+    The closest has 6 plies, and buckles at 76% of its load in "push".
 
     """
   with_tool(() => {
@@ -647,7 +648,7 @@ test "outer plies stiffen a panel" with scenarios {
     12 plies, 1.500 mm, 2.400 kg/m²
     No lighter stack passes.
 
-    Buckles in "gust", with a margin of +25.7%, before any ply fails.
+    Buckles in "gust", with a margin of +16.8%, before any ply fails.
     First to fail: ply 1 (0°), by fiber compression in "gust", with a margin of +704.3%.
     Cooling alone uses up to 43% of a ply's strength.
 

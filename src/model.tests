@@ -190,6 +190,10 @@ pub fn twist(d: [[F64; 3]]) -> F64 {
 
 // It's infinite if these forces can't buckle a panel.
 pub fn buckling_factor(d: [[F64; 3]], panel: Panel, forces: Vector) -> F64 {
+  0.95 * (1.0 - twist(d)) * unreduced_factor(d, panel, forces)
+}
+
+fn unreduced_factor(d: [[F64; 3]], panel: Panel, forces: Vector) -> F64 {
   h = d[0][1] + 2.0 * d[2][2]
   strip = max(
     strip_shear(d[0][0], d[1][1], h, panel.width_mm),

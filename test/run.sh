@@ -65,7 +65,7 @@ plies=$(sed -n 's/ plies, .*kg.*//p' out)
 write_job '0, 45, -45, 90' '{"name": "a", "nx": -900, "nxy": 300}, {"name": "b", "ny": -200}' \
   '"panel": {"length_mm": 900, "width_mm": 320}'
 expect_exit 0 timeout 30 "$PROGRAM" job.json
-expect_text out '60 plies, 7.500 mm'
+expect_text out '61 plies, 7.625 mm'
 expect_text out 'before any ply fails'
 
 # So is one with outer plies, whether they're few or many, and even if they lean one way.
