@@ -276,6 +276,12 @@ pub fn twists_too_much(job: Job, plies: [Angle]) -> Bool {
   can_buckle(job) and twist(bending_stiffness(job.material, plies)) > 0.2
 }
 
+pub fn is_thick(job: Job, plies: [Angle]) -> Bool {
+  panel = job.panel else return false
+  limit = 40.0 * plies.sum(_ => job.material.thickness_mm)
+  [panel.length_mm, panel.width_mm].any(side => side < limit and not agree(side, limit))
+}
+
 // Returns each load case's buckling factor.
 pub fn buckling_factors(job: Job, plies: [Angle]) -> List<F64> {
   panel = job.panel else return List.filled(job.cases.size, F64.infinity())

@@ -7,6 +7,9 @@ import ./stacks { Rules }
 // The model rounds differently from the real code.
 const slack = 1e-8
 
+pub const thick_warning =
+  "The panel's shorter side is under 40 times its thickness, so it may buckle sooner."
+
 // Returns what stands in place of each * in the pattern.
 fn blanks(line: Str, pattern: Str) -> List<Text> {
   parts = pattern.split('*').list()
@@ -54,6 +57,10 @@ pub fn expect_true_report(job: Job, report: Str) {
   }
 
   if job.panel is not none { expect_buckling(job, plies, faces, lines.remove(4)) }
+  if model.can_buckle(job) and model.is_thick(job, plies) {
+    expect lines.remove(4) == thick_warning
+  }
+
   expect_first_failure(job, plies, faces, lines[4])
   cooling = number(blanks(lines[5], "Cooling alone uses up to *% of a ply's strength.")[0]) / 100.0
   expect -slack <= cooling - model.cooling_share(job.material, faces) <= 0.01

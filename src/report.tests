@@ -1,5 +1,6 @@
 import ./angles { Angle }
 import ./laminates { Load }
+import ./materials { Material }
 import ./reading
 import ./samples { Drawn, DrawnJob, DrawnPanel, DrawnPly, OuterChoices, SmallRun, job_of }
 import ./search
@@ -70,6 +71,24 @@ test "all that's said about a panel is true in the model" (drawn: DrawnJob, pane
   set_time_limit(120s)
   job = Job { ..drawn.job(), panel: panel.panel() }
   for max_plies in [7, 10] { expect_true_answer(job, max_plies) }
+}
+
+type Microns = Int where 25 <= it <= 999
+type FewPlies = Int where 2 <= it <= 30
+
+// These sizes are exact in decimal, as a designer writes them, but not as floats.
+test "the warning of a thick panel starts just under 40 times, however the sizes round" (
+  microns: Microns,
+  ply_count: FewPlies,
+) {
+  ply = Material { ..samples.carbon, thickness_mm: F64(microns) / 1e3 }
+  job = job_of([0], ply_count, [samples.pull(-1e-9)], ply)
+  (shortfall, is_warned) = each((0.0, false), (1e-11, true))
+  side = F64(40 * microns * ply_count) / 1e3 - shortfall
+  paneled = each(samples.with_panel(job, side, 5000.0), samples.with_panel(job, 5000.0, side))
+  stack = samples.stack_of(List.filled(ply_count / 2, 0), if ply_count % 2 == 1 { 0 } else { none })
+  design = designs.approve(paneled, stack) else panic("it carries a trace of a load")
+  expect describe_design(paneled, design, 0).lines().has(reading.thick_warning) == is_warned
 }
 
 test "all that's said about a stack with outer plies is true in the model" (
