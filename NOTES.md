@@ -24,6 +24,7 @@
 - A stack also has to survive unloaded, at room temperature and at each case's.
 - A job that lists a slanted angle without its opposite is refused.
 - A load factor that's short of 1 by at most 1e-13 passes, and so does a buckling factor. The limit on twist has no such allowance.
+- A panel's side that's short of 40 times its thickness only by rounding (under 1e-15 of it) gets no warning.
 - If a case can buckle the panel, two stacks tie when their lesser factors differ by at most a billionth of the smaller. But a stack that passes always beats one that doesn't. Each stack is compared with the best so far.
 - Cases whose buckling factors differ only by rounding (1e-13 of the least) tie, and the first is named.
 - A stack may have an odd number of plies, and then its middle one is at 0° or 90°. With a `max_run` of 1, every stack is odd. If every angle is slanted, plies come in fours.

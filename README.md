@@ -79,6 +79,10 @@ A case can buckle the panel if its `nx` or `ny` is negative, or its `nxy` isn't 
 
 **Limits.** The buckling factor is still an estimate, for thin, flat panels whose edges are all simply supported. The reduction by 0.95·(1 − T) covers the formulas' error, so it's no safety factor for your loads. The formulas are cautious in shear on squarish panels.
 
+If the panel's shorter side is less than 40 times the stack's thickness, this comes just below the "Buckles in" line. It changes neither the stack nor the exit code. If it surprises you, check that the panel's size is in millimeters.
+
+    The panel's shorter side is under 40 times its thickness, so it may buckle sooner.
+
 ## The search
 It tries one ply, then two, and so on, and prints the strongest stack that it finds at the first thickness that passes. If a case can buckle the panel, that's the one whose lesser factor, buckling or its weakest ply's, is greatest. If those tie within a billionth, the other factor decides. While there are few enough ways to choose the angles, it covers every stack. With 0, ±45 and 90, that's up to 19 plies if a case has a moment or can buckle the panel, and otherwise over 200. With outer plies, it's up to 19 between them, whatever the loads. Beyond that it uses simulated annealing, and says that it may have missed a lighter stack. The same job always gives the same answer.
 
@@ -113,4 +117,4 @@ A factor that's short of 1 by at most 1e-13 counts as 1.
 - The twist and a case's buckling factor, including that no number of half-waves buckles the panel sooner. They're compared with textbook values, and with a model that tries every shape that could matter, on generated stacks, loads and panels of 15 to 350 mm. Extreme panels and loads are tested against exact answers and a few other shapes. The panels that are proposed for generated jobs also have to keep their whole margin in a Rayleigh-Ritz solution of the thin plate, which uses none of those formulas.
 - How thick a stack can be before the search stops trying every one, and warns of that.
 - That the search does find a stack, that it's the strongest of its weight, and that "The closest" is the strongest of those that fail. Generated jobs with up to three load cases are compared with trying every stack of up to 12 plies in the model, or 11 with a panel, or 9 between up to three outer plies on each face. Annealing promises no best answer, and is compared with trying every order on a few fixed jobs.
-- Decoding the JSON, the other reasons for refusing a job, which member a refusal names, and printing the report, including the table's `<- first` marks. Generated jobs are run through the command, and the printed stack, weight, margins, cases and manners of failure are read back and held to the model. So is the message when nothing passes, and the setting that it blames if no stack can be built, with or without outer plies. What's said about buckling is read back too, including "before any ply fails", which of several tied cases is named, and that every stack twists too much.
+- Decoding the JSON, the other reasons for refusing a job, which member a refusal names, and printing the report, including the table's `<- first` marks. Generated jobs are run through the command, and the printed stack, weight, margins, cases and manners of failure are read back and held to the model. So is the message when nothing passes, and the setting that it blames if no stack can be built, with or without outer plies. What's said about buckling is read back too, including "before any ply fails", the warning of a thick panel, which of several tied cases is named, and that every stack twists too much.

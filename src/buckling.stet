@@ -14,6 +14,15 @@ pub const max_twist = 0.2
 // They're too hopeful even below that, so only this share of their factor counts, less for twist.
 const trusted_share = 0.95
 
+// They also leave out shear through the thickness, which counts if a side is under this many times
+// the thickness.
+pub const min_slenderness = 40.0
+
+// Decimal sizes that are exactly at the limit may be a last digit under it as floats.
+pub fn Panel.is_thick(self, thickness_mm: F64) -> Bool {
+  min(@length_mm, @width_mm) < min_slenderness * thickness_mm * (1.0 - 4.0 * F64.epsilon())
+}
+
 pub fn can_buckle(forces: Vector) -> Bool { is_compressive(forces) or forces.xy != 0.0 }
 
 fn is_compressive(forces: Vector) -> Bool { forces.x < 0.0 or forces.y < 0.0 }

@@ -2,6 +2,7 @@
 import printf
 import unicode
 import ./angles
+import ./buckling { min_slenderness }
 import ./designs { Design, Onset, Verdict, cooling_share, fails_first, is_true_to, judge, passes }
 import ./jobs { Job, names_tell_cases_apart }
 import ./laminates { Laminate }
@@ -29,6 +30,12 @@ pub fn describe_design(job: Job, design: Design, ruled_out: Int) -> Text {
   ]
 
   if job.panel is not none { lines.push(first_buckling(job, design)) }
+  if design.stability is :buckles(_) and job.panel is some(panel) and panel.is_thick(thickness_mm) {
+    lines.push(
+      "The panel's shorter side is under {min_slenderness} times its thickness, so it may buckle sooner."
+    )
+  }
+
   lines.append([
     first_failure(job, design),
     "Cooling alone uses up to {cooling_percent}% of a ply's strength.",
