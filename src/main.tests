@@ -199,6 +199,43 @@ test "a panel that's only used hot has to survive cooling to room temperature" w
   })
 }
 
+test "if cooling breaks every stack that's thicker than the closest, that's said" with scenarios {
+  job = job_with(
+    `"angles": [0, 45, -45, 90], "max_run": 3, "cure_temperature_c": 400`,
+    `{"name": "gust", "nx": 300, "ny": 300}`,
+  )
+  closest =
+    `The closest has 3 plies, and fails at 7% of its load: ply 1 (0°), by matrix tension in "gust".`
+  with_tool(() => {
+    expect run_command("-", input: job) == CommandResult {
+      exit_code: 1,
+      stderr: """
+        Found no passing stack of up to 200 plies.
+        {closest}
+        Every thicker stack that was tried breaks from cooling alone.
+
+        """,
+    }
+
+    expect run_command("- --max-plies 3", input: job).stderr.ends_with("{closest}\n")
+  })
+}
+
+// The next stacks that can be built have 5 plies, and twist too much. Some of 7 don't.
+test "a thicker stack that twists too much doesn't count as broken by cooling" with scenarios {
+  job = job_with(
+    `"angles": [0, 45, -45], "max_run": 1, "cure_temperature_c": 400, `
+      + `"panel": {"length_mm": 500, "width_mm": 150}`,
+    `{"name": "gust", "nx": -300}`,
+  )
+  closest = `The closest has 1 ply, and buckles at 0% of its load in "gust".`
+  with_tool(() => {
+    expect run_command("- --max-plies 6", input: job).stderr.lines()[1..] == [closest]
+    expect run_command("- --max-plies 7", input: job).stderr.lines()[1..]
+      == [closest, "Every thicker stack that was tried breaks from cooling alone."]
+  })
+}
+
 test "a case that's hotter than the cure is refused, such as one in kelvin" with scenarios {
   job = job_with(
     `"angles": [0, 45, -45, 90], "max_run": 3, "cure_temperature_c": 120`,
