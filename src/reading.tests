@@ -156,7 +156,12 @@ fn expect_row(job: Job, plies: [Angle], faces: [Face], index: Int, row: Str) {
 
 // Checks what's said when every stack of up to `max_plies` was tried, and none passed.
 pub fn expect_true_refusal(job: Job, max_plies: Int, message: Str) {
-  [heading, detail] = message.lines() else panic("{message} isn't two lines")
+  var lines = message.lines()
+  blames_cooling = lines.last() == "Every thicker stack that was tried breaks from cooling alone."
+  if blames_cooling { _ = lines.pop() }
+
+  [heading, detail] = lines else panic("{message} has the wrong number of lines")
+  expect not blames_cooling or detail.starts_with("The closest")
   expect heading == "Found no passing stack of up to {max_plies.with_noun("ply", "plies")}."
 
   factors = List.filled_by(max_plies, i => model.best_factor(job, i + 1))
@@ -181,7 +186,23 @@ pub fn expect_true_refusal(job: Job, max_plies: Int, message: Str) {
     expect model.agree(factors[whole(found[0]) - 1] else 0.0, best)
     expect best < 1.0 and -slack <= best - number(found[3]) / 100.0 <= 0.01 + slack
     expect_cause(job, whole(found[0]), found[2], found[4] + `"`)
+    expect blames_cooling == cooling_breaks_all(job, whole(found[0]) + 1, max_plies)
   }
+}
+
+// There are stacks of these sizes that don't twist too much, and each breaks with no load.
+fn cooling_breaks_all(job: Job, least_plies: Int, most_plies: Int) -> Bool {
+  var has_any = false
+  for size in least_plies..=most_plies {
+    for plies in model.allowed_stacks(job, size) {
+      if model.twists_too_much(job, plies) { continue }
+      faces = model.faces(job, plies)
+      if faces.all(face => model.is_intact(job.material, face.cooling)) { return false }
+      has_any = true
+    }
+  }
+
+  has_any
 }
 
 // The closest stack is said to buckle only if it does so before any ply fails.

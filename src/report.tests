@@ -73,6 +73,22 @@ test "all that's said about a panel is true in the model" (drawn: DrawnJob, pane
   for max_plies in [7, 10] { expect_true_answer(job, max_plies) }
 }
 
+// These loads are too heavy for thin stacks. The cure is hot enough to break most that have two
+// angles, unless those are close together.
+test "after a hot cure, the message when nothing passes is true in the model" (
+  ply: DrawnPly,
+  case: Drawn,
+  max_run: SmallRun,
+  panel: DrawnPanel?,
+) {
+  set_time_limit(120s)
+  permitted: List<Angle> = each([0, 90], [0, 45, -45], [20, -20, 90])
+  var load = case.load(306.85, 0.0)
+  load.degrees_above_cure -= 200.0
+  job = Job { ..job_of(permitted, max_run, [load], ply.material()), panel: panel?.panel() }
+  for max_plies in [4, 6, 9] { expect_true_answer(job, max_plies) }
+}
+
 type Microns = Int where 25 <= it <= 999
 type FewPlies = Int where 2 <= it <= 30
 
