@@ -17,6 +17,7 @@
 11. Buckling has no effect on the answer to a job without a panel, or on how long it takes.
 12. Every proposed stack has my outer plies on both faces, in my order from the face inward. The two faces never share a ply.
 13. Outer plies have no effect on the answer to a job without them, or on how long it takes.
+14. I'm told that cooling breaks every thicker stack that was tried only if that's so.
 
 ## Other rules that a user would notice
 - Hashin-Rotem decides whether a ply survives, and the first crack is failure.
@@ -34,6 +35,7 @@
 - If several plies tie to fail first, the table marks them all, and the summary names one.
 - If nothing passes, standard output stays empty, and standard error says how close the search came. If every angle is slanted and no stack can be built, it blames a `max_run` of 1, and otherwise says that at least 4 plies are needed.
 - If no stack can be built around the outer plies, the last line gives the first of these that applies: they alone are over `--max-plies`; one has an angle that isn't permitted; `max_run` allows no stack of any thickness; balancing them is over `--max-plies`; `max_run` calls for more plies.
+- "Cooling alone" is to any case's temperature, as well as the room's. If it breaks every stack, there's no closest, and nothing is added about thicker ones.
 - When a case can buckle the panel, "Every stack that was tried breaks from cooling alone" leaves out the stacks that twist too much.
 - The warning that a stack may have been missed is sometimes needless. With outer plies, it never starts earlier than it would for the same job with a moment and without them.
 - A load as small as 1e-170 may print as "no load". But any compression or shear, however small, can buckle a panel, and so brings in the limit on twist.

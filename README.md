@@ -29,6 +29,8 @@ The stack is written from the top face to the middle, and then mirrored. A ply i
 
 The search gives up after 200 plies, or after `--max-plies N`. A job of `-` is read from standard input. The exit code is 0 if a stack passes, 1 if none was found, 2 for bad input and 3 if the report couldn't be written. A closed pipe ends it with 141, as it does other commands.
 
+If nothing passes, it says how close it came. If thicker stacks than the closest were tried, and cooling alone breaks them all, it says that too, since raising `--max-plies` is then unlikely to help. Stacks that twist too much don't count as tried there.
+
 ## The job file
 Start from [examples/panel.json](examples/panel.json).
 
@@ -117,4 +119,4 @@ A factor that's short of 1 by at most 1e-13 counts as 1.
 - The twist and a case's buckling factor, including that no number of half-waves buckles the panel sooner. They're compared with textbook values, and with a model that tries every shape that could matter, on generated stacks, loads and panels of 15 to 350 mm. Extreme panels and loads are tested against exact answers and a few other shapes. The panels that are proposed for generated jobs also have to keep their whole margin in a Rayleigh-Ritz solution of the thin plate, which uses none of those formulas.
 - How thick a stack can be before the search stops trying every one, and warns of that.
 - That the search does find a stack, that it's the strongest of its weight, and that "The closest" is the strongest of those that fail. Generated jobs with up to three load cases are compared with trying every stack of up to 12 plies in the model, or 11 with a panel, or 9 between up to three outer plies on each face. Annealing promises no best answer, and is compared with trying every order on a few fixed jobs.
-- Decoding the JSON, the other reasons for refusing a job, which member a refusal names, and printing the report, including the table's `<- first` marks. Generated jobs are run through the command, and the printed stack, weight, margins, cases and manners of failure are read back and held to the model. So is the message when nothing passes, and the setting that it blames if no stack can be built, with or without outer plies. What's said about buckling is read back too, including "before any ply fails", the warning of a thick panel, which of several tied cases is named, and that every stack twists too much.
+- Decoding the JSON, the other reasons for refusing a job, which member a refusal names, and printing the report, including the table's `<- first` marks. Generated jobs are run through the command, and the printed stack, weight, margins, cases and manners of failure are read back and held to the model. So is the message when nothing passes, including whether cooling breaks every thicker stack, and the setting that it blames if no stack can be built, with or without outer plies. What's said about buckling is read back too, including "before any ply fails", the warning of a thick panel, which of several tied cases is named, and that every stack twists too much.

@@ -32,7 +32,13 @@ fn main() -> u8 {
     :passing(design) => print(report.describe_design(job, design, outcome.ruled_out))
     :closest(best) => {
       io.print_error(
-        report.describe_closest(job, best?.stack, options.max_plies, outcome.ruled_out)
+        report.describe_closest(
+          job,
+          best?.stack,
+          options.max_plies,
+          outcome.ruled_out,
+          outcome.cooling_breaks_thicker,
+        )
       )
       exit_none_passes
     }

@@ -221,7 +221,7 @@ test "if cooling breaks every stack that's thicker than the closest, that's said
   })
 }
 
-// The next stacks that can be built have 5 plies, and twist too much. Some of 7 don't.
+// The stacks of 5, 7 and 9 plies all twist too much. Some of 11 don't.
 test "a thicker stack that twists too much doesn't count as broken by cooling" with scenarios {
   job = job_with(
     `"angles": [0, 45, -45], "max_run": 1, "cure_temperature_c": 400, `
@@ -230,8 +230,8 @@ test "a thicker stack that twists too much doesn't count as broken by cooling" w
   )
   closest = `The closest has 1 ply, and buckles at 0% of its load in "gust".`
   with_tool(() => {
-    expect run_command("- --max-plies 6", input: job).stderr.lines()[1..] == [closest]
-    expect run_command("- --max-plies 7", input: job).stderr.lines()[1..]
+    expect run_command("- --max-plies 10", input: job).stderr.lines()[1..] == [closest]
+    expect run_command("- --max-plies 11", input: job).stderr.lines()[1..]
       == [closest, "Every thicker stack that was tried breaks from cooling alone."]
   })
 }

@@ -47,7 +47,13 @@ pub fn describe_design(job: Job, design: Design, ruled_out: Int) -> Text {
 }
 
 // Says what was wrong with the strongest stack, so that the designer knows what to change.
-pub fn describe_closest(job: Job, closest: Stack?, max_plies: Int, ruled_out: Int) -> Text {
+pub fn describe_closest(
+  job: Job,
+  closest: Stack?,
+  max_plies: Int,
+  ruled_out: Int,
+  cooling_breaks_thicker: Bool,
+) -> Text {
   proved require names_tell_cases_apart(job)
   proved require every other: Stack { other.plies.size > ruled_out or not passes(job, other) }
 
@@ -55,7 +61,12 @@ pub fn describe_closest(job: Job, closest: Stack?, max_plies: Int, ruled_out: In
   if ruled_out < max_plies { heading.add("\n{caveat(job, ruled_out)}") }
 
   stack = closest else return "{heading}\n{why_none_can_be_built(job.rules, max_plies)}"
-  "{heading}\n{why_closest_fails(job, stack)}"
+  var message = "{heading}\n{why_closest_fails(job, stack)}"
+  if cooling_breaks_thicker {
+    message.add("\nEvery thicker stack that was tried breaks from cooling alone.")
+  }
+
+  message
 }
 
 fn why_closest_fails(job: Job, stack: Stack) -> Text {

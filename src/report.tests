@@ -6,11 +6,11 @@ import ./samples { Drawn, DrawnJob, DrawnPanel, DrawnPly, OuterChoices, SmallRun
 import ./search
 
 fn expect_true_answer(job: Job, max_plies: Int) {
-  search.Outcome { finding, ruled_out } = search.choose(job, max_plies)
+  search.Outcome { finding, ruled_out, cooling_breaks_thicker } = search.choose(job, max_plies)
   match finding {
     :passing(design) => reading.expect_true_report(job, describe_design(job, design, ruled_out))
     :closest(best) => {
-      message = describe_closest(job, best?.stack, max_plies, ruled_out)
+      message = describe_closest(job, best?.stack, max_plies, ruled_out, cooling_breaks_thicker)
       reading.expect_true_refusal(job, max_plies, message)
     }
   }
@@ -50,7 +50,8 @@ test "the message when nothing passes is true in the model, for each kind of rul
   max_plies = each(1..=5)
   outcome = search.choose(job, max_plies)
   :closest(best) = outcome.finding else panic("no thin stack carries that")
-  message = describe_closest(job, best?.stack, max_plies, outcome.ruled_out)
+  message =
+    describe_closest(job, best?.stack, max_plies, outcome.ruled_out, outcome.cooling_breaks_thicker)
   reading.expect_true_refusal(job, max_plies, message)
 }
 
@@ -62,7 +63,13 @@ test "the message when nothing passes is true in the model, for each kind of out
   for max_plies in 1..=14 {
     outcome = search.choose(job, max_plies)
     :closest(best) = outcome.finding else panic("no thin stack carries that")
-    message = describe_closest(job, best?.stack, max_plies, outcome.ruled_out)
+    message = describe_closest(
+      job,
+      best?.stack,
+      max_plies,
+      outcome.ruled_out,
+      outcome.cooling_breaks_thicker,
+    )
     reading.expect_true_refusal(job, max_plies, message)
   }
 }

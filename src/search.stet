@@ -23,7 +23,14 @@ const recent_kept = 4
 pub type Finding = passing(Design) | closest(Candidate?)
 
 // No stack of up to `ruled_out` plies passes. Thicker ones may have been missed.
-pub data Outcome { finding: Finding, ruled_out: Int }
+pub data Outcome {
+  finding: Finding,
+  ruled_out: Int,
+
+  // The closest stack survives cooling. Thicker ones were tried, and cooling alone breaks them all.
+  // Those that twist too much don't count.
+  cooling_breaks_thicker: Bool = false,
+}
 
 pub fn choose(job: Job, max_plies: Int) -> Outcome {
   claim if result.finding is :passing(design) {
@@ -36,6 +43,7 @@ pub fn choose(job: Job, max_plies: Int) -> Outcome {
   }
 
   var closest: Candidate? = none, recent = List<Candidate>(), ruled_out = 0
+  var thickest_judged = 0, thickest_intact = 0
   for ply_count in 1..=max_plies {
     // A thickness is only ruled out if all the thinner ones were.
     invariant every stack: Stack { stack.plies.size > ruled_out or not passes(job, stack) }
@@ -52,11 +60,20 @@ pub fn choose(job: Job, max_plies: Int) -> Outcome {
       ruled_out = ply_count
     }
 
-    if best is some(found) { recent = recent.last_items(recent_kept - 1) + [found] }
+    if best is some(found) {
+      recent = recent.last_items(recent_kept - 1) + [found]
+
+      // Only cooling or twist makes a stack carry nothing. If the best one does, they all do.
+      if not found.twists_too_much { thickest_judged = ply_count }
+      if found.load_factor > 0.0 { thickest_intact = ply_count }
+    }
+
     keep_stronger(edit closest, best)
   }
 
-  Outcome { finding: :closest(closest), ruled_out }
+  cooling_breaks_thicker =
+    closest?.stack.plies.size == thickest_intact and thickest_intact < thickest_judged
+  Outcome { finding: :closest(closest), ruled_out, cooling_breaks_thicker }
 }
 
 type Method = nothing_to_try | every_order | every_mix | annealing

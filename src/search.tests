@@ -47,7 +47,7 @@ fn expect_as_good(job: Job, found: Candidate, best: [Angle]) {
 }
 
 fn expect_models_choice(job: Job, max_plies: Int) {
-  Outcome { finding, ruled_out } = choose(job, max_plies)
+  Outcome { finding, ruled_out, .. } = choose(job, max_plies)
   var closest = List<List<Angle>>(), can_be_built = false
   for size in 1..=max_plies {
     allowed = model.allowed_stacks(job, size)
@@ -133,7 +133,7 @@ test "the plies between the outer ones balance them and break up their runs, or 
 
 test "outer plies that aren't permitted, or make too long a run, rule out every stack" {
   job = with_outer(job_of([0, 45, -45, 90], 2, [pull(1.0)]), each([30, -30], [0, 0, 0, 90]))
-  expect choose(job, 200) is Outcome { finding: :closest(none), ruled_out: 200 }
+  expect choose(job, 200) is Outcome { finding: :closest(none), ruled_out: 200, .. }
 }
 
 test "a thickness that's too thin to balance the outer plies is ruled out, and not annealed" {
