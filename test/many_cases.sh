@@ -1,0 +1,58 @@
+#!/bin/sh
+# Jobs with a thousand load cases have to take seconds in the built program, $PROGRAM.
+set -eu
+
+usual='"angles": [0, 45, -45, 90]'
+steps="\"angles\": [$(seq -s, -75 15 90)]"
+outer='"outer_plies": [45, -45]'
+panel='"panel": {"length_mm": 500, "width_mm": 150}'
+
+# Prints a thousand load cases, one on each line. The first also has this moment.
+scattered() {
+  awk -v mx="$1" 'BEGIN {
+    for (i = 0; i < 1000; i++)
+      printf "{\"nx\": %d, \"ny\": %d, \"nxy\": %d, \"mx\": %d, \"name\": \"c%d\"}\n",
+        37 * i % 3001 - 1500, 53 * i % 1501 - 750, 71 * i % 1001 - 500, i ? 0 : mx, i
+  }'
+}
+
+# Writes job.json, from these members and the load cases on standard input.
+write_job() {
+  cat > job.json <<END
+{
+  "ply": {
+    "thickness_mm": 0.125, "density_kg_m3": 1600,
+    "e1_gpa": 135, "e2_gpa": 10, "g12_gpa": 5, "nu12": 0.3,
+    "alpha1_ppm_per_c": -0.3, "alpha2_ppm_per_c": 28,
+    "xt_mpa": 1500, "xc_mpa": 1200, "yt_mpa": 60, "yc_mpa": 250, "s_mpa": 70
+  },
+  "max_run": 3, "cure_temperature_c": 120, $1, "load_cases": [$(paste -sd,)]
+}
+END
+}
+
+# Machines and builds differ, so the limit is four times what a job of four cases takes here. For a
+# release on a quiet machine, that's about ten seconds.
+scattered 0 | grep -E '"c(0|564|648|651)"' | write_job "$steps"
+start=$(date +%s%N)
+"$PROGRAM" job.json > out
+limit=$((4 * ($(date +%s%N) - start) / 1000000000 + 1))
+
+# Runs the job with these members and the cases on standard input. It may take this many plies.
+expect_quick() {
+  write_job "$1"
+  timeout "$limit" "$PROGRAM" job.json > out || { echo "$1: no stack within $limit s"; exit 1; }
+  plies=$(sed -n 's/ plies, .*kg.*//p' out)
+  [ "$plies" -le "$2" ] || { echo "$1: expected at most $2 plies, but got $plies"; exit 1; }
+}
+
+scattered 0 | expect_quick "$usual, $outer" 55
+scattered 1 | expect_quick "$usual" 55
+scattered 0 | expect_quick "$steps" 52
+scattered 0 | expect_quick "$usual, $panel" 56
+
+scattered 0 | write_job "$usual, $outer"
+code=0
+timeout "$limit" "$PROGRAM" job.json --max-plies 40 2> err || code=$?
+[ "$code" = 1 ]
+grep -qF 'Found no passing stack of up to 40 plies.' err
