@@ -16,6 +16,32 @@ scattered() {
   }'
 }
 
+# The same, for loads and moments that turn through a full circle. No case is milder than another,
+# and each is the worst for some stack.
+turning() {
+  awk 'BEGIN {
+    for (i = 0; i < 1000; i++) {
+      c = cos(i * 0.00628); s = sin(i * 0.00628)
+      printf "{\"nx\": %f, \"ny\": %f, \"nxy\": %f, \"mx\": %f, \"mxy\": %f, \"name\": \"c%d\"}\n",
+        300 + 900 * c, 300 - 900 * c, 900 * s, 400 * c, 400 * s, i
+    }
+  }'
+}
+
+# The same, for loads and moments of one size that point every way, each at its own temperature.
+varied() {
+  awk 'BEGIN {
+    split("nx ny nxy mx my mxy", names); split("2 3 5 7 11 13", primes)
+    for (i = 0; i < 1000; i++) {
+      sum = 0
+      for (k = 1; k <= 6; k++) { part[k] = sin(i * sqrt(primes[k]) + k); sum += part[k] ^ 2 }
+      printf "{"
+      for (k = 1; k <= 6; k++) printf "\"%s\": %f, ", names[k], 800 * part[k] / sqrt(sum)
+      printf "\"temperature_c\": %d, \"name\": \"c%d\"}\n", 41 * i % 101 - 30, i
+    }
+  }'
+}
+
 # Writes job.json, from these members and the load cases on standard input.
 write_job() {
   cat > job.json <<END
@@ -50,6 +76,15 @@ scattered 0 | expect_quick "$usual, $outer" 55
 scattered 1 | expect_quick "$usual" 55
 scattered 0 | expect_quick "$steps" 52
 scattered 0 | expect_quick "$usual, $panel" 56
+
+# Other loads are as quick, with everything that makes the search try more stacks.
+turning | expect_quick "$steps, $panel, $outer" 57
+varied | expect_quick "$steps, $panel" 59
+
+# The order of the cases changes neither that nor the stack.
+head -n 1 out > first
+varied | sort -g -k 2 | expect_quick "$steps, $panel" 59
+head -n 1 out | diff first -
 
 scattered 0 | write_job "$usual, $outer"
 code=0
