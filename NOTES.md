@@ -18,6 +18,7 @@
 12. Every proposed stack has my outer plies on both faces, in my order from the face inward. The two faces never share a ply.
 13. Outer plies have no effect on the answer to a job without them, or on how long it takes.
 14. I'm told that cooling breaks every thicker stack that was tried only if that's so.
+15. A job of a thousand load cases and some fifty plies takes seconds, about ten at most, in any order of its cases.
 
 ## Other rules that a user would notice
 - Hashin-Rotem decides whether a ply survives, and the first crack is failure.
@@ -37,6 +38,7 @@
 - If no stack can be built around the outer plies, the last line gives the first of these that applies: they alone are over `--max-plies`; one has an angle that isn't permitted; `max_run` allows no stack of any thickness; balancing them is over `--max-plies`; `max_run` calls for more plies.
 - "Cooling alone" is to any case's temperature, as well as the room's. If it breaks every stack, there's no closest, and nothing is added about thicker ones.
 - When a case can buckle the panel, "Every stack that was tried breaks from cooling alone" leaves out the stacks that twist too much.
+- The order of the load cases doesn't change the stack. With more than seven of them, annealing is steered by the few that have lately mattered, so adding even a mild case may change a stack that comes with the warning.
 - The warning that a stack may have been missed is sometimes needless. With outer plies, it never starts earlier than it would for the same job with a moment and without them.
 - A load as small as 1e-170 may print as "no load". But any compression or shear, however small, can buckle a panel, and so brings in the limit on twist.
 - -90° is the same as 90°, an angle that's repeated in `angles` counts once, and an angle has at most four decimal places. One that's in quotes is accepted in `angles`, but not in `outer_plies`.

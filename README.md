@@ -88,7 +88,7 @@ If the panel's shorter side is less than 40 times the stack's thickness, this co
 ## The search
 It tries one ply, then two, and so on, and prints the strongest stack that it finds at the first thickness that passes. If a case can buckle the panel, that's the one whose lesser factor, buckling or its weakest ply's, is greatest. If those tie within a billionth, the other factor decides. While there are few enough ways to choose the angles, it covers every stack. With 0, ±45 and 90, that's up to 19 plies if a case has a moment or can buckle the panel, and otherwise over 200. With outer plies, it's up to 19 between them, whatever the loads. Beyond that it uses simulated annealing, and says that it may have missed a lighter stack. The same job always gives the same answer.
 
-Common jobs take from milliseconds to a few seconds. Permitting every whole degree, or needing hundreds of plies, can take a minute or more. So can a panel with a thousand load cases.
+Common jobs take from milliseconds to a few seconds, even with a thousand load cases. That's because a stack is first checked in the few cases that have limited others like it, and in all of them only if it may be the best so far. Permitting every whole degree, or needing hundreds of plies, can take a minute or more.
 
 ## What's proved, and what's tested
 A ply's *load factor* is how many times a case's load it can carry. Here a stack *passes* if:
@@ -117,6 +117,7 @@ A factor that's short of 1 by at most 1e-13 counts as 1.
 **Only tested:**
 - The mechanics: the stiffness matrices, the cooling stress, the load factor that a stress gives, and the name of the manner of failure. They're compared with textbook values, and with a separate model on generated stacks, loads and plies. The plies are variations on two kinds of carbon, on glass, and on one that's stronger across its fibers than along them. Plies of extreme proportions are only tested alone, against the exact answer.
 - The twist and a case's buckling factor, including that no number of half-waves buckles the panel sooner. They're compared with textbook values, and with a model that tries every shape that could matter, on generated stacks, loads and panels of 15 to 350 mm. Extreme panels and loads are tested against exact answers and a few other shapes. The panels that are proposed for generated jobs also have to keep their whole margin in a Rayleigh-Ritz solution of the thin plate, which uses none of those formulas.
+- How long a thousand load cases take, and that their order doesn't change the stack.
 - How thick a stack can be before the search stops trying every one, and warns of that.
-- That the search does find a stack, that it's the strongest of its weight, and that "The closest" is the strongest of those that fail. Generated jobs with up to three load cases are compared with trying every stack of up to 12 plies in the model, or 11 with a panel, or 9 between up to three outer plies on each face. Annealing promises no best answer, and is compared with trying every order on a few fixed jobs.
+- That the search does find a stack, that it's the strongest of its weight, and that "The closest" is the strongest of those that fail. Generated jobs with up to three load cases are compared with trying every stack of up to 12 plies in the model, or 11 with a panel, or 9 between up to three outer plies on each face. So are jobs of 30 cases, up to 7 plies between any outer ones. Annealing promises no best answer, and is compared with trying every order on a few fixed jobs.
 - Decoding the JSON, the other reasons for refusing a job, which member a refusal names, and printing the report, including the table's `<- first` marks. Generated jobs are run through the command, and the printed stack, weight, margins, cases and manners of failure are read back and held to the model. So is the message when nothing passes, including whether cooling breaks every thicker stack, and the setting that it blames if no stack can be built, with or without outer plies. What's said about buckling is read back too, including "before any ply fails", the warning of a thick panel, which of several tied cases is named, and that every stack twists too much.

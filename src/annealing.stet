@@ -5,6 +5,7 @@ import random { Rng }
 import ./angles { Angle, is_slanted, opposite }
 import ./buckling { Plate }
 import ./candidates { Candidate, keep_stronger, possible_middles }
+import ./case_order { CaseOrder }
 import ./jobs { Job }
 import ./laminates { Laminate }
 import ./mixes { Share }
@@ -18,16 +19,19 @@ const steps_per_ply = 20
 
 // `thinner` has the best stacks of the last few thicknesses, so that the work on them isn't lost.
 pub fn best_found(job: Job, ply_count: Int, thinner: [Candidate]) -> Candidate? {
-  var rng = random.new(u64(ply_count)), best: Candidate? = none
+  var rng = random.new(u64(ply_count)), best: Candidate? = none, order = CaseOrder(job)
   families = mixes.families(job.rules.angles).sorted()
   for round in 1..=max_rounds {
     // A thickened stack usually beats a random one, so every other round starts afresh.
-    var start = best_random_mix(job, families, ply_count, edit rng)
+    var start = best_random_mix(job, families, ply_count, edit order, edit rng)
     if round % 2 == 1 {
-      keep_stronger(edit start, best_thickened(job, families, ply_count, thinner, edit rng))
+      keep_stronger(
+        edit start,
+        best_thickened(job, families, ply_count, thinner, edit order, edit rng),
+      )
     }
 
-    keep_stronger(edit best, anneal(job, families, start else continue, edit rng))
+    keep_stronger(edit best, anneal(job, families, start else continue, edit order, edit rng))
     if best is some(found) and is_hopeless(found, round) { break }
   }
 
@@ -35,7 +39,7 @@ pub fn best_found(job: Job, ply_count: Int, thinner: [Candidate]) -> Candidate? 
   // bend better. No small change leads there.
   if job.can_buckle() and best is some(found) {
     turned = job.rules.outer + found.stack.half()[job.rules.outer.size..].map(opposite)
-    keep_stronger(edit best, Candidate.of(job, turned, found.stack.middle()))
+    keep_stronger(edit best, Candidate.of(job, turned, found.stack.middle(), best, edit order))
   }
 
   best
@@ -54,6 +58,7 @@ fn best_thickened(
   families: [Angle],
   ply_count: Int,
   thinner: [Candidate],
+  edit order: CaseOrder,
   edit rng: Rng,
 ) -> Candidate? {
   middles = possible_middles(job.rules.angles, ply_count)
@@ -68,13 +73,19 @@ fn best_thickened(
       }
     }
 
-    keep_stronger(edit best, Candidate.of(job, half, try rng.choice(middles)))
+    keep_stronger(edit best, Candidate.of(job, half, try rng.choice(middles), best, edit order))
   }
 
   best
 }
 
-fn best_random_mix(job: Job, families: [Angle], ply_count: Int, edit rng: Rng) -> Candidate? {
+fn best_random_mix(
+  job: Job,
+  families: [Angle],
+  ply_count: Int,
+  edit order: CaseOrder,
+  edit rng: Rng,
+) -> Candidate? {
   middles = possible_middles(job.rules.angles, ply_count)
   owed = outer_plies.owed(job.rules.outer)
   free = try Size.of(ply_count / 2 - job.rules.outer.size - owed.size)
@@ -84,7 +95,7 @@ fn best_random_mix(job: Job, families: [Angle], ply_count: Int, edit rng: Rng) -
     var mix = random_mix(families, free, edit rng) else continue
     for angle in owed { add_ply(edit mix, angle) }
     half = outer_plies.arrange(job.rules, mix, middle) else continue
-    keep_stronger(edit best, Candidate.of(job, half, middle))
+    keep_stronger(edit best, Candidate.of(job, half, middle, best, edit order))
   }
 
   best
@@ -119,7 +130,13 @@ fn add_ply(edit mix: List<Share>, angle: Angle) {
   }
 }
 
-fn anneal(job: Job, families: [Angle], start: Candidate, edit rng: Rng) -> Candidate {
+fn anneal(
+  job: Job,
+  families: [Angle],
+  start: Candidate,
+  edit order: CaseOrder,
+  edit rng: Rng,
+) -> Candidate {
   ply_count = start.stack.plies.size
   if ply_count / 2 == job.rules.outer.size { return start }  // There's no core to change.
 
@@ -130,7 +147,7 @@ fn anneal(job: Job, families: [Angle], start: Candidate, edit rng: Rng) -> Candi
     var half = copy current.stack.half(), middle = current.stack.middle()
     change(edit half[job.rules.outer.size..], families, edit rng)
     if rng.chance(0.1) { middle = middles[rng.below(middles.size)] }
-    next = Candidate.of(job, half, middle) else continue
+    next = Candidate.of(job, half, middle, best, edit order) else continue
     if next.outranks(best) { best = next }
 
     // At first it may lose up to three plies' worth of strength in a step, and by the end nothing.

@@ -1,5 +1,5 @@
 import ./model
-import ./samples { OuterChoices, SmallRun, job_of, pull, with_outer }
+import ./samples { OuterChoices, SmallRun, candidate_of, job_of, pull, with_outer }
 
 test "every change keeps a half balanced, and as thick as it was" (seed: u64) {
   var rng = random.new(seed), half: List<Angle> = [0, 30, -30, 90, 45, 0, -45]
@@ -25,18 +25,19 @@ test "it finds nothing where no stack can be built" {
 
 test "a thinner stack is thickened to just the size that's asked for" {
   job = job_of([0, 45, -45, 90], 4, [pull(100.0)])
-  thinner = Candidate.of(job, [45, -45, 0], each(none, 90)) else panic("that obeys the rules")
+  thinner = candidate_of(job, [45, -45, 0], each(none, 90))
   ply_count = each(8..=11)
-  var rng = random.new(1)
-  thickened = best_thickened(job, [0, 45, 90], ply_count, [thinner], edit rng)
+  var rng = random.new(1), order = CaseOrder(job)
+  thickened = best_thickened(job, [0, 45, 90], ply_count, [thinner], edit order, edit rng)
   expect thickened?.stack.plies.size == ply_count
 }
 
 test "a thinner stack is thickened inside its outer plies" {
   job = with_outer(job_of([0, 45, -45, 90], 4, [pull(100.0)]), [90, 45])
-  thinner = Candidate.of(job, [90, 45, -45], none) else panic("that obeys the rules")
-  var rng = random.new(1)
-  expect best_thickened(job, [0, 45, 90], 12, [thinner], edit rng)?.stack.plies.size == 12
+  thinner = candidate_of(job, [90, 45, -45], none)
+  var rng = random.new(1), order = CaseOrder(job)
+  expect best_thickened(job, [0, 45, 90], 12, [thinner], edit order, edit rng)?.stack.plies.size
+    == 12
 }
 
 // If it found none, the report would say that none can be built.

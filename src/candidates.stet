@@ -1,12 +1,17 @@
 // The stacks that a search has tried, ranked by the load that first cracks or buckles them.
 import ./angles { Angle, is_slanted }
-import ./designs { least_load_factor, passes }
+import ./buckling { max_twist }
+import ./case_order { CaseOrder }
+import ./designs { Onset, first_buckle, first_crack, passes }
 import ./jobs { Job }
 import ./laminates { Laminate }
 import ./stacks { Stack, mirrored }
 
 // If the panel can buckle, load factors that differ by at most this share are tied.
 const tie_width = 1e-9
+
+// Every stack is checked in at least this many load cases, which is enough to steer annealing.
+const batch_size = 8
 
 // A NaN can't be ranked, and would displace a stack that passes.
 pub data Candidate {
@@ -21,25 +26,49 @@ pub spec fn is_strong_enough(best: Candidate?) -> Bool {
 }
 
 // Returns none if these plies would break one of the job's rules.
-pub fn Candidate.of(job: Job, half: [Angle], middle: Angle?) -> Candidate? {
+//
+// It checks the load cases a batch at a time, and stops once the stack can't outrank `rival`. So
+// the factors of a stack that loses may be too high, but those of one that wins are exact.
+pub fn Candidate.of(
+  job: Job,
+  half: [Angle],
+  middle: Angle?,
+  rival: read Candidate?,
+  edit order: CaseOrder,
+) -> Candidate? {
   claim every wanted: Stack {
     if wanted.plies == mirrored(half, middle) and passes(job, wanted) { is_strong_enough(result) }
   }
 
   stack = try Stack.mirror(half, middle, job.rules)
   laminate = Laminate(job.material, stack)
-  match designs.judge_stability(job, laminate, stack) {
-    :exempt => Candidate { load_factor: least_load_factor(job, laminate, stack), stack }
-    :twists => Candidate { stack, load_factor: 0.0, twists_too_much: true }
-    :buckles(onset) => {
-      cracking = least_load_factor(job, laminate, stack)
-      Candidate {
-        stack,
-        load_factor: min(cracking, onset.load_factor),
-        other_factor: max(cracking, onset.load_factor),
-      }
-    }
+  plate = designs.plate_to_judge(job, laminate)
+  if plate is some(bent) and not (bent.twist <= max_twist) {
+    return Candidate { stack, load_factor: 0.0, twists_too_much: true }
   }
+
+  spec judged = stack
+  var candidate = Candidate { stack, load_factor: F64.infinity() }
+  var crack = Onset { load_factor: F64.infinity(), case: order.cases[0] }, buckle = crack
+  for batch in order.cases.chunks(batch_size) {
+    invariant identical(candidate.stack, judged)
+    invariant if passes(job, judged) {
+      crack.load_factor >= 1.0 and buckle.load_factor >= 1.0 and candidate.load_factor >= 1.0
+    }
+
+    crack = crack.sooner(first_crack(job, laminate, candidate.stack, batch))
+    if plate is some(bent) {
+      buckle = buckle.sooner(first_buckle(job, bent, batch))
+      candidate.other_factor = max(crack.load_factor, buckle.load_factor)
+    }
+
+    candidate.load_factor = min(crack.load_factor, buckle.load_factor)
+    if rival is some(holder) and not candidate.outranks(holder) { break }
+  }
+
+  order.put_first(buckle.case)
+  order.put_first(crack.case)
+  candidate
 }
 
 pub fn Candidate.outranks(self, rival: Candidate) -> Bool {

@@ -9,7 +9,8 @@ import ./strength { Limit, rounding_error }
 // A ply's limit in the load case that's worst for it.
 pub data Verdict { limit: Limit, case: Size }
 
-// The panel buckles at this many times the load of this case, and no sooner in any other.
+// The stack buckles or cracks at this many times the load of this case, and no sooner in the others
+// that were checked.
 pub data Onset { load_factor: F64, case: Size }
 
 // A stack is exempt if the job has no panel, or no case that can buckle it. One that twists too
@@ -150,11 +151,14 @@ pub fn judge_stability(job: Job, laminate: Laminate, stack: Stack) -> Stability 
   proved require identical(laminate, Laminate(job.material, stack))
   claim describes(result, job, stack)
 
-  panel = job.panel else return :exempt
-  if not job.can_buckle() { return :exempt }
-
-  plate = Plate(panel, laminate.bending)
+  plate = plate_to_judge(job, laminate) else return :exempt
   if plate.twist <= max_twist { :buckles(first_onset(job, plate)) } else { :twists }
+}
+
+// Returns none if the job has no panel, or no case that can buckle it.
+pub fn plate_to_judge(job: Job, laminate: Laminate) -> Plate? {
+  if not job.can_buckle() { return none }
+  Plate(try job.panel, laminate.bending)
 }
 
 fn first_onset(job: Job, plate: Plate) -> Onset {
@@ -247,15 +251,16 @@ fn weaker(a: Limit, b: Limit) -> Limit {
   if b.load_factor < a.load_factor { b } else { a }
 }
 
-// Returns the least load factor of any ply, much sooner than `judge` does, for ranking stacks.
-// Of all the plies at one angle, the first to fail is the top one or the bottom one.
-pub fn least_load_factor(job: Job, laminate: Laminate, stack: Stack) -> F64 {
+// Returns the least load factor of any ply in these cases, much sooner than `judge` does, for
+// ranking stacks. Of all the plies at one angle, the first to fail is the top one or the bottom
+// one.
+pub fn first_crack(job: Job, laminate: Laminate, stack: Stack, cases: [Size]) -> Onset {
   proved require identical(laminate, Laminate(job.material, stack))
-  claim if survives(job, stack) { result >= 1.0 }
+  claim if survives(job, stack) { result.load_factor >= 1.0 }
 
-  var least = F64.infinity()
+  var least = Onset { load_factor: F64.infinity(), case: cases[0] }
   for group in laminate.groups() {
-    invariant if survives(job, stack) { least >= 1.0 }
+    invariant if survives(job, stack) { least.load_factor >= 1.0 }
 
     first = stack.plies.find(group.angle) else panic("a group has plies")
     last = stack.plies.size - 1 - first
@@ -263,15 +268,39 @@ pub fn least_load_factor(job: Job, laminate: Laminate, stack: Stack) -> F64 {
 
     top = face_height(first, stack.plies.size, job.material.thickness_mm)
     bottom = face_height(last + 1, stack.plies.size, job.material.thickness_mm)
-    for case in job.cases {
-      stress = laminate.stress(group, case.load)
+    for case in cases {
+      stress = laminate.stress(group, job.cases[case].load)
       upper = strength.limit(job.material, stress.cooling, stress.loading(top))
+      least = least.sooner(Onset { load_factor: upper.load_factor, case })
+      if stress.per_height is none { continue }
+
       lower = strength.limit(job.material, stress.cooling, stress.loading(bottom))
-      least = min(least, min(upper.load_factor, lower.load_factor))
+      least = least.sooner(Onset { load_factor: lower.load_factor, case })
     }
   }
 
   least
+}
+
+// Returns the least buckling factor in these cases, for ranking stacks.
+pub fn first_buckle(job: Job, plate: Plate, cases: [Size]) -> Onset {
+  claim result.load_factor >= 1.0 or any case in job.cases {
+    pushes_or_shears(case.load) and plate.load_factor(case.load.forces) < 1.0
+  }
+
+  var least = Onset { load_factor: F64.infinity(), case: cases[0] }
+  for case in cases {
+    forces = job.cases[case].load.forces
+    if can_buckle(forces) {
+      least = least.sooner(Onset { load_factor: plate.load_factor(forces), case })
+    }
+  }
+
+  least
+}
+
+pub fn Onset.sooner(self, other: Onset) -> Onset {
+  if other.load_factor < @load_factor { other } else { self }
 }
 
 // Returns the most of any ply's strength that's used with no load, at any case's temperature.

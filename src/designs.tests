@@ -1,3 +1,4 @@
+import ./case_order { CaseOrder }
 import ./matrices { Vector }
 import ./model
 import ./samples { Directions, Drawn, DrawnPly, drawn_stack, job_of, pull, stack_of, with_panel }
@@ -24,7 +25,7 @@ test "a positive moment stretches the top ply and crushes the bottom one" {
 }
 
 fn ply_factor(job: Job, stack: Stack) -> F64 {
-  least_load_factor(job, Laminate(job.material, stack), stack)
+  first_crack(job, Laminate(job.material, stack), stack, CaseOrder(job).cases).load_factor
 }
 
 test "every ply's load factor, worst case and manner of failure match the model's" (

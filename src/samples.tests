@@ -1,6 +1,8 @@
 // Values that the tests of several modules share.
 import ./angles { Angle }
 import ./buckling { Panel }
+import ./candidates { Candidate }
+import ./case_order { CaseOrder }
 import ./jobs { Job, LoadCase }
 import ./laminates { Load }
 import ./materials { Material }
@@ -104,6 +106,12 @@ pub fn DrawnPly.material(self) -> Material {
 pub fn stack_of(half: [Angle], middle: Angle? = none) -> Stack {
   rules = Rules { angles: half + [middle else 0], max_run: 1000 }
   Stack.mirror(half, middle, rules) else panic("a test's stack is balanced")
+}
+
+// With no rival, it's judged in every load case.
+pub fn candidate_of(job: Job, half: [Angle], middle: Angle?) -> Candidate {
+  var order = CaseOrder(job)
+  Candidate.of(job, half, middle, none, edit order) else panic("a test's stack obeys the rules")
 }
 
 type Direction = Int where 0 <= it <= 12

@@ -5,6 +5,7 @@ part proofs/search
 import ./angles { Angle, is_slanted, opposite }
 import ./annealing
 import ./candidates { Candidate, is_strong_enough, keep_stronger, possible_middles }
+import ./case_order { CaseOrder }
 import ./designs { Design, approve, is_true_to, passes }
 import ./jobs { Job }
 import ./mixes { Share, is_order_of, is_well_formed }
@@ -159,13 +160,22 @@ fn best_mix(job: Job, listed: [List<Share>], middle: Angle?) -> Candidate? {
     }
   }
 
-  var best: Candidate? = none
-  for mix in listed { keep_stronger(edit best, one_order(job, mix, middle)) }
+  var best: Candidate? = none, order = CaseOrder(job)
+  for mix in listed {
+    keep_stronger(edit best, one_order(job, mix, middle, best, edit order))
+  }
+
   best
 }
 
 // This one order stands for them all: if any passes, it does.
-fn one_order(job: Job, mix: [Share], middle: Angle?) -> Candidate? {
+fn one_order(
+  job: Job,
+  mix: [Share],
+  middle: Angle?,
+  rival: read Candidate?,
+  edit order: CaseOrder,
+) -> Candidate? {
   proved require not job.order_matters()
   claim every stack: Stack {
     if is_well_formed(mix)
@@ -179,7 +189,7 @@ fn one_order(job: Job, mix: [Share], middle: Angle?) -> Candidate? {
   }
 
   half = try mixes.arrange(mix, middle, job.rules.max_run)
-  Candidate.of(job, half, middle)
+  Candidate.of(job, half, middle, rival, edit order)
 }
 
 fn best_of_every_order(job: Job, ply_count: Int) -> Candidate? {
@@ -209,7 +219,7 @@ fn best_order(job: Job, half_size: Int, middle: Angle?) -> Candidate? {
 
   (permitted, outer) = (job.rules.angles, job.rules.outer)
   var best: Candidate? = none, digits = List.filled(half_size - outer.size, 0)
-  var half = outer + digits.map(digit => permitted[digit])
+  var half = outer + digits.map(digit => permitted[digit]), order = CaseOrder(job)
   loop {
     invariant every depth, angle in outer { half[depth] == angle }
 
@@ -230,7 +240,7 @@ fn best_order(job: Job, half_size: Int, middle: Angle?) -> Candidate? {
       prove stack.half() == half
     }
 
-    keep_stronger(edit best, Candidate.of(job, half, middle))
+    keep_stronger(edit best, Candidate.of(job, half, middle, best, edit order))
 
     if not odometer.advance(edit digits, permitted.size) { return best }
   }

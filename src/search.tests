@@ -1,3 +1,4 @@
+import random
 import ./angles { Angle }
 import ./laminates { Load }
 import ./matrices { Vector }
@@ -58,7 +59,7 @@ fn expect_models_choice(job: Job, max_plies: Int) {
 
     :passing(design) = finding else panic("the model found a passing stack of {size} plies")
     expect design.stack.plies.size == size and ruled_out == size - 1
-    found = Candidate.of(job, design.stack.half(), design.stack.middle()) else panic("it obeys")
+    found = samples.candidate_of(job, design.stack.half(), design.stack.middle())
     return expect_as_good(job, found, best)
   }
 
@@ -121,6 +122,44 @@ test "in a full solution of its plate, a proposed panel has all of its buckling 
   for case in job.cases {
     expect ritz.stays_flat(d, panel.panel(), case.load.forces.scaled(onset.load_factor * 0.999))
   }
+}
+
+// Generated lists are mostly short, so these are drawn from a seed. Each is of about the same size,
+// so that many of them limit some stack.
+fn many_loads(seed: u64, count: Int, moment_step: F64) -> List<Load> {
+  var rng = random.new(seed)
+  List.filled_by(count, _ => {
+    Drawn {
+      forces: [rng.between(-9, 9), rng.between(-9, 9), rng.between(-9, 9)],
+      moments: [rng.between(-9, 9), rng.between(-9, 9), rng.between(-9, 9)],
+      chill: rng.between(0, 8),
+    }.load(6.137, moment_step)
+  })
+}
+
+test "with many load cases, the choice is still the model's" (
+  seed: u64,
+  has_bending: Bool,
+  outer: OuterChoices?,
+  panel: DrawnPanel?,
+) {
+  set_time_limit(120s)
+  loads = many_loads(seed, 30, if has_bending { 0.7193 } else { 0.0 })
+  plain = Job { ..job_of([0, 45, -45, 90], 3, loads, samples.carbon), panel: panel?.panel() }
+  job = if outer is some(choices) { samples.with_drawn_outer(plain, choices) } else { plain }
+  expect_models_choice(job, 2 * job.rules.outer.size + 7)
+}
+
+test "with many load cases, an annealed stack's factors are the model's, whatever their order" (
+  seed: u64,
+  panel: DrawnPanel?,
+) {
+  set_time_limit(120s)
+  loads = many_loads(seed, 40, 0.7193).map(load => Load { ..load, forces: load.forces.scaled(9.0) })
+  job = Job { ..job_of([0, 30, -30, 60, -60, 90], 3, loads, samples.carbon), panel: panel?.panel() }
+  found = annealing.best_found(job, 14, []) else panic("the rules allow a stack")
+  expect_as_good(job, found, found.stack.plies)
+  expect annealing.best_found(Job { ..job, cases: job.cases.reversed() }, 14, []) == found
 }
 
 test "the plies between the outer ones balance them and break up their runs, or there are none" {
