@@ -1,7 +1,7 @@
 # Notes
 
 ## Open questions about the spec
-- May an outer ply have an angle that isn't in `angles`, or be in a run that's over `max_run`? The ticket on outer plies doesn't lift rules 3 and 4, so for now they hold: such a job finds nothing, exits with 1 and says why. Adding the angle to `angles` lets the search use it inside too.
+None.
 
 ## Rules that must always hold
 1. A proposed stack is exactly symmetric about its middle.
