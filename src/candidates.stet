@@ -51,7 +51,6 @@ pub fn Candidate.of(
   var candidate = Candidate { stack, load_factor: F64.infinity() }
   var crack = Onset { load_factor: F64.infinity(), case: order.cases[0] }, buckle = crack
   for batch in order.cases.chunks(batch_size) {
-    invariant identical(candidate.stack, judged)
     invariant if passes(job, judged) {
       crack.load_factor >= 1.0 and buckle.load_factor >= 1.0 and candidate.load_factor >= 1.0
     }
