@@ -20,7 +20,7 @@ const exit_none_passes = 1
 const exit_bad_input = 2
 const exit_output_lost = 3
 
-fn main() -> u8 {
+pub fn main() -> u8 {
   options = cli.read<Options>("layup") catch e { return cli.report(e) }
   source = io.reader_or_stdin(options.job.path()).read_all() catch e {
     return complain(exit_bad_input, "{e}")

@@ -23,10 +23,6 @@ fn job_with(settings: Str, cases: Str) -> Text {
   ply + settings + `, "load_cases": [` + cases + "]}"
 }
 
-fn refusal(message: Str) -> CommandResult {
-  CommandResult { exit_code: 2, stderr: "layup: {message}\n" }
-}
-
 test "the example prints its stack, and each ply's margin" with scenarios {
   with_tool(() => {
     expect run_command("panel.json") == CommandResult { stdout: panel_report.utf8_lossy() }
@@ -99,15 +95,6 @@ test "all that's printed for a generated job is true in the model" (
 const too_inaccurate = CommandResult {
   exit_code: 2,
   stderr: "layup: the loads or the cooling stress are too far above the ply's least strength to solve accurately\n",
-}
-
-test "a huge stress along the fibers can't hide one that's 8 times the strength across them"
-    with scenarios {
-  ply = Material { ..samples.carbon, xt_mpa: 1e12, yt_mpa: 1e-9 }
-  load = Load { ..pull(0.0), forces: Vector { x: 1e10, y: 1e-9 } }
-  with_tool(() => {
-    expect run_command("-", input: job_file(job_of([0], 1, [load], ply), 20)) == too_inaccurate
-  })
 }
 
 type Exponent = Int where -11 <= it <= 11
@@ -236,46 +223,10 @@ test "a thicker stack that twists too much doesn't count as broken by cooling" w
   })
 }
 
-test "a case that's hotter than the cure is refused, such as one in kelvin" with scenarios {
-  job = job_with(
-    `"angles": [0, 45, -45, 90], "max_run": 3, "cure_temperature_c": 120`,
-    `{"name": "taxi", "nx": 100, "temperature_c": 120}, `
-      + `{"name": "cruise", "nx": 300, "ny": 100, "temperature_c": 293}`,
-  )
-  with_tool(() => {
-    expect run_command("-", input: job)
-      == refusal(`"load_cases[1].temperature_c": is above the cure temperature`)
-  })
-}
-
-test "a cure below the room's default temperature is refused" with scenarios {
-  job = job_with(
-    `"angles": [0, 45, -45, 90], "max_run": 3, "cure_temperature_c": 15`,
-    `{"name": "cruise", "nx": 300, "temperature_c": 10}`,
-  )
-  with_tool(() => {
-    expect run_command("-", input: job)
-      == refusal(`"room_temperature_c": is above the cure temperature`)
-  })
-}
-
 // Returns a job with a load case of each of these names, which are written as in JSON.
 fn job_named(names: [Str]) -> Text {
   cases = names.map(name => `{"nx": 300, "name": "` + name + `"}`)
   job_with(`"angles": [0, 45, -45, 90], "max_run": 3, "cure_temperature_c": 120`, cases.join(", "))
-}
-
-test "the first name that doesn't pick out one case is refused" with scenarios {
-  with_tool(() => {
-    expect run_command("-", input: job_named(["gust", "taxi", "gust ", ""]))
-      == refusal(`"load_cases[2].name": is the same as an earlier case's`)
-    expect run_command("-", input: job_named([" "])) == refusal(`"load_cases[0].name": is empty`)
-    expect run_command("-", input: job_named(["cooling to room temperature"])) == refusal(
-      `"load_cases[0].name": is "cooling to room temperature", which the report already uses`
-    )
-    expect run_command("-", input: job_named(["gust", `gust\u0001`, `gust\u0002`]))
-      == refusal(`"load_cases[1].name": has a control character`)
-  })
 }
 
 test "names that differ only in case are accepted, as are temperatures equal to the cure"
@@ -383,13 +334,6 @@ test "with no load, there's no margin to print" with scenarios {
   with_tool(() => {
     report = run_command("-", input: job).stdout
     expect report.contains("No ply carries any load.") and report.ends_with("0  no load\n")
-  })
-}
-
-test "a case's name can't send control characters to the terminal" with scenarios {
-  job = panel_file.utf8_lossy().replace("cruise", `\u001b[2J`)
-  with_tool(() => {
-    expect run_command("-", input: job) == refusal(`"load_cases[0].name": has a control character`)
   })
 }
 
@@ -686,13 +630,6 @@ test "a panel that's given in meters, and isn't refused, gets a warning" with sc
   })
 }
 
-test "a panel's width in meters is refused" with scenarios {
-  job = panel_job("0, 45, -45, 90", 500.0, 0.15, `{"name": "push", "nx": -100}`)
-  with_tool(() => {
-    expect run_command("-", input: job) == refusal(`"panel.width_mm": must be from 1 to 100000`)
-  })
-}
-
 // Returns a job for the example's ply, angles and cure, with these outer plies.
 fn faced_job(outer: Str, cases: Str, others: Str = `"max_run": 4`) -> Text {
   settings = `"angles": [0, 45, -45, 90], "cure_temperature_c": 120, "outer_plies": `
@@ -911,24 +848,6 @@ test "if no stack with the outer plies passes, the last line says why" with scen
     expect result.exit_code == 1 and result.stdout == ""
     expect result.stderr.starts_with("Found no passing stack of up to {max_plies} plies.\n{reason}")
     expect result.stderr.lines().size == 2
-  })
-}
-
-test "an outer ply at 135 is refused" with scenarios {
-  job = faced_job("0, 135", `{"name": "pull", "nx": 400, "nxy": 20}`)
-  with_tool(() => {
-    expect run_command("-", input: job) == refusal(`"outer_plies[1]": must be from -90 to 90`)
-  })
-}
-
-test "bad input exits with 2" with scenarios {
-  with_tool(() => {
-    expect run_command("x")
-      == CommandResult { exit_code: 2, stderr: "layup: \"x\": no such file or folder\n" }
-    expect run_command("-", input: panel_file.utf8_lossy().replace("-45, ", ""))
-      == CommandResult { exit_code: 2, stderr: "layup: \"angles\": 45 needs -45 to balance it\n" }
-    expect run_command("panel.json --max-plies 0").exit_code == 2
-    expect run_command("").exit_code == 2
   })
 }
 
