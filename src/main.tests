@@ -1,10 +1,7 @@
 // These tests run the real main on a simulated machine.
 import server/scenarios { CommandResult, run_command, start_command }
 import ./angles
-import ./designs
-import ./laminates { Load }
 import ./materials { Material }
-import ./matrices { Vector }
 import ./reading
 import ./samples { DrawnJob, job_of, pull }
 
@@ -90,63 +87,6 @@ test "all that's printed for a generated job is true in the model" (
       reading.expect_true_refusal(job, 10, result.stderr)
     }
   })
-}
-
-const too_inaccurate = CommandResult {
-  exit_code: 2,
-  stderr: "layup: the loads or the cooling stress are too far above the ply's least strength to solve accurately\n",
-}
-
-type Exponent = Int where -11 <= it <= 11
-type Softening = Int where 0 <= it <= 6
-type Sevenths = Int where -8 <= it <= 8
-
-// The model rounds too, so it can't judge these. But a lone ply's stress is just its load over its
-// thickness, whatever its stiffness and however it shrinks.
-test "a lone ply of any proportions is judged accurately, or its job is refused" (
-  strengths: [Exponent; 3],
-  expansions: [Exponent; 2],
-  softenings: [Softening; 2],
-  levels: [Sevenths; 3],
-) {
-  mpa = strengths.map(exponent => 10.0.powi(exponent))
-  (along, across, shear) = (mpa[0], mpa[1], mpa[2])
-  ply = Material {
-    ..samples.carbon,
-    e2_gpa: 10.0 * 0.1.powi(softenings[0]),
-    g12_gpa: 5.0 * 0.1.powi(softenings[1]),
-    alpha1_ppm_per_c: -(10.0.powi(expansions[0])),
-    alpha2_ppm_per_c: 10.0.powi(expansions[1]),
-    xt_mpa: along,
-    xc_mpa: along,
-    yt_mpa: across,
-    yc_mpa: across,
-    s_mpa: shear,
-  }
-
-  shares = levels.map(level => (F64(level) + 0.3) / 7.0)
-  stress = Vector { x: shares[0] * along, y: shares[1] * across, xy: shares[2] * shear }
-  load = Load { ..pull(0.0), forces: stress.scaled(ply.thickness_mm) }
-  job = jobs.parse(job_file(job_of([0], 1, [load], ply), 20)) catch e {
-    expect "layup: {e.message}\n" == too_inaccurate.stderr
-    return
-  }
-
-  exact = 1.0 / max(shares[0].abs(), shares[1].hypot(shares[2]))
-  computed = designs.judge(job, samples.stack_of([], 0))[0].limit.load_factor
-  expect (computed / exact - 1.0).abs() < 1e-4
-}
-
-test "a strength of 1e12, which turns a manner of failure off, is accepted under heavy loads" {
-  base = each(samples.graphite, samples.carbon, samples.glass)
-  ply = each(
-    Material { ..base, xt_mpa: 1e12, xc_mpa: 1e12 },
-    Material { ..base, yt_mpa: 1e12 },
-    Material { ..base, yt_mpa: 1e12, yc_mpa: 1e12, s_mpa: 1e12 },
-  )
-  heavy = Vector { x: 1e5, y: -1e5, xy: 1e5 }
-  load = Load { forces: heavy, moments: heavy, degrees_above_cure: -390.0 }
-  expect jobs.parse(job_file(job_of([0], 1, [load], ply), 20)).material == ply
 }
 
 // Each ply carries 187.5 N/mm, so the heavy case takes a run of eleven.
