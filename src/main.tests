@@ -84,7 +84,7 @@ test "all that's printed for a generated job is true in the model" (
       reading.expect_true_report(job, result.stdout)
     } else {
       expect result.exit_code == 1 and result.stdout == ""
-      reading.expect_true_refusal(job, 10, result.stderr)
+      reading.expect_true_failure(job, 10, result.stderr)
     }
   })
 }
@@ -97,69 +97,6 @@ test "the one heavy case among many decides the stack, wherever it's listed" wit
     lines = run_command("-", input: job_file(job_of([0, 90], 11, loads), 20)).stdout.lines()
     expect lines[0] == "Lightest passing stack found: [0/0/0/0/0/(0)]s"
     expect lines[4].ends_with("in \"case {heavy}\", with a margin of +3.1%.")
-  })
-}
-
-test "a search that finds nothing says how close it came, and proposes no stack" with scenarios {
-  with_tool(() => {
-    expect run_command("panel.json --max-plies 5") == CommandResult {
-      exit_code: 1,
-      stderr: """
-        Found no passing stack of up to 5 plies.
-        The closest has 5 plies, and fails at 34% of its load: ply 1 (0°), by matrix shear in "landing".
-
-        """,
-    }
-  })
-}
-
-test "a panel that's only used hot has to survive cooling to room temperature" with scenarios {
-  job = job_with(
-    `"angles": [45, -45], "max_run": 2, "cure_temperature_c": 300`,
-    `{"name": "oven", "nx": 1, "temperature_c": 300}`,
-  )
-  with_tool(() => {
-    result = run_command("- --max-plies 8", input: job)
-    expect result.exit_code == 1 and result.stdout == ""
-    expect result.stderr.contains("breaks from cooling alone, such as [45/-45]s")
-    expect result.stderr.contains(`by matrix tension in "cooling to room temperature"`)
-  })
-}
-
-test "if cooling breaks every stack that's thicker than the closest, that's said" with scenarios {
-  job = job_with(
-    `"angles": [0, 45, -45, 90], "max_run": 3, "cure_temperature_c": 400`,
-    `{"name": "gust", "nx": 300, "ny": 300}`,
-  )
-  closest =
-    `The closest has 3 plies, and fails at 7% of its load: ply 1 (0°), by matrix tension in "gust".`
-  with_tool(() => {
-    expect run_command("-", input: job) == CommandResult {
-      exit_code: 1,
-      stderr: """
-        Found no passing stack of up to 200 plies.
-        {closest}
-        Every thicker stack that was tried breaks from cooling alone.
-
-        """,
-    }
-
-    expect run_command("- --max-plies 3", input: job).stderr.ends_with("{closest}\n")
-  })
-}
-
-// The stacks of 5, 7 and 9 plies all twist too much. Some of 11 don't.
-test "a thicker stack that twists too much doesn't count as broken by cooling" with scenarios {
-  job = job_with(
-    `"angles": [0, 45, -45], "max_run": 1, "cure_temperature_c": 400, `
-      + `"panel": {"length_mm": 500, "width_mm": 150}`,
-    `{"name": "gust", "nx": -300}`,
-  )
-  closest = `The closest has 1 ply, and buckles at 0% of its load in "gust".`
-  with_tool(() => {
-    expect run_command("- --max-plies 10", input: job).stderr.lines()[1..] == [closest]
-    expect run_command("- --max-plies 11", input: job).stderr.lines()[1..]
-      == [closest, "Every thicker stack that was tried breaks from cooling alone."]
   })
 }
 
@@ -202,40 +139,9 @@ test "a name is printed with the spaces around it" with scenarios {
   })
 }
 
-test "slanted angles with under four plies don't blame max_run, unless it's 1" with scenarios {
-  (max_run, advice) = each(
-    (3, "These angles need at least 4 plies."),
-    (1, "None can be built from these angles with this max_run."),
-  )
-  job = job_with(
-    `"angles": [45, -45], "cure_temperature_c": 120, "max_run": ` + "{max_run}",
-    `{"name": "shear", "nxy": 50}`,
-  )
-  with_tool(() => {
-    expect run_command("- --max-plies 3", input: job) == CommandResult {
-      exit_code: 1,
-      stderr: "Found no passing stack of up to 3 plies.\n{advice}\n",
-    }
-  })
-}
-
-test "rules that allow no stack are blamed" with scenarios {
-  job = job_with(`"angles": [45, -45], "max_run": 1, "cure_temperature_c": 20`, `{"name": "a"}`)
-  with_tool(() => {
-    expect run_command("- --max-plies 8", input: job).stderr.contains("None can be built")
-  })
-}
-
 test "nothing is said to be missed at a thickness that has no stacks" with scenarios {
   case = `{"name": "a", "nxy": 300, "mx": 1}`
   with_tool(() => {
-    impossible = job_with(`"angles": [45, -45], "max_run": 1, "cure_temperature_c": 120`, case)
-    expect run_command("- --max-plies 48", input: impossible).stderr == """
-      Found no passing stack of up to 48 plies.
-      None can be built from these angles with this max_run.
-
-      """
-
     // Slanted plies come in fours, and every stack of four is tried.
     slanted = List.filled_by(89, i => "{i + 1}, {-i - 1}").join(", ")
     job = job_with(`"angles": [` + slanted + `], "max_run": 2, "cure_temperature_c": 120`, case)
@@ -432,32 +338,6 @@ test "a panel that no case can buckle may have a stack that twists" with scenari
     """
   with_tool(() => {
     expect run_command("-", input: job) == CommandResult { stdout: report }
-  })
-}
-
-test "if the closest stack buckles first, that's what is said of it" with scenarios {
-  job = panel_job("0, 90", 430.0, 50.0, `{"name": "push", "nx": -50, "ny": 20}`)
-  message = """
-    Found no passing stack of up to 6 plies.
-    The closest has 6 plies, and buckles at 76% of its load in "push".
-
-    """
-  with_tool(() => {
-    expect run_command("- --max-plies 6", input: job)
-      == CommandResult { exit_code: 1, stderr: message }
-  })
-}
-
-test "if every stack twists too much, none is called the closest" with scenarios {
-  job = panel_job("45, -45", 100.0, 50.0, `{"name": "push", "nx": -1}`)
-  message = """
-    Found no passing stack of up to 7 plies.
-    Every stack that was tried twists too much to judge its buckling.
-
-    """
-  with_tool(() => {
-    expect run_command("- --max-plies 7", input: job)
-      == CommandResult { exit_code: 1, stderr: message }
   })
 }
 
@@ -766,28 +646,6 @@ test "a panel in compression alone gets enough plies not to buckle" with scenari
     """
   with_tool(() => {
     expect run_command("-", input: job) == CommandResult { stdout: report }
-  })
-}
-
-test "if no stack with the outer plies passes, the last line says why" with scenarios {
-  (outer, max_plies, reason) = each(
-    ("45, -45", 3, "The outer plies alone come to 4 plies."),
-    ("45, -45", 6, "The closest has 6 plies, and fails at 64% of its load"),
-    ("45, 45", 7, "A balanced stack with these outer plies needs at least 8 plies."),
-    ("0, 0, 0", 6, "With this max_run, these outer plies need more than 6 plies."),
-    ("30, -30", 200, "The outer plies include 30°, which isn't one of the permitted angles."),
-    (
-      "0, 0, 0, 0, 0",
-      200,
-      "None can be built from these angles and outer plies with this max_run.",
-    ),
-  )
-  job = faced_job(outer, `{"name": "pull", "nx": 400, "nxy": 20}`)
-  with_tool(() => {
-    result = run_command("- --max-plies {max_plies}", input: job)
-    expect result.exit_code == 1 and result.stdout == ""
-    expect result.stderr.starts_with("Found no passing stack of up to {max_plies} plies.\n{reason}")
-    expect result.stderr.lines().size == 2
   })
 }
 

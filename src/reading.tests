@@ -155,7 +155,7 @@ fn expect_row(job: Job, plies: [Angle], faces: [Face], index: Int, row: Str) {
 }
 
 // Checks what's said when every stack of up to `max_plies` was tried, and none passed.
-pub fn expect_true_refusal(job: Job, max_plies: Int, message: Str) {
+pub fn expect_true_failure(job: Job, max_plies: Int, message: Str) {
   var lines = message.lines()
   blames_cooling = lines.last() == "Every thicker stack that was tried breaks from cooling alone."
   if blames_cooling { _ = lines.pop() }

@@ -11,7 +11,7 @@ fn expect_true_answer(job: Job, max_plies: Int) {
     :passing(design) => reading.expect_true_report(job, describe_design(job, design, ruled_out))
     :closest(best) => {
       message = describe_closest(job, best?.stack, max_plies, ruled_out, cooling_breaks_thicker)
-      reading.expect_true_refusal(job, max_plies, message)
+      reading.expect_true_failure(job, max_plies, message)
     }
   }
 }
@@ -52,7 +52,7 @@ test "the message when nothing passes is true in the model, for each kind of rul
   :closest(best) = outcome.finding else panic("no thin stack carries that")
   message =
     describe_closest(job, best?.stack, max_plies, outcome.ruled_out, outcome.cooling_breaks_thicker)
-  reading.expect_true_refusal(job, max_plies, message)
+  reading.expect_true_failure(job, max_plies, message)
 }
 
 test "the message when nothing passes is true in the model, for each kind of outer plies" {
@@ -70,7 +70,7 @@ test "the message when nothing passes is true in the model, for each kind of out
       outcome.ruled_out,
       outcome.cooling_breaks_thicker,
     )
-    reading.expect_true_refusal(job, max_plies, message)
+    reading.expect_true_failure(job, max_plies, message)
   }
 }
 
