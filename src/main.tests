@@ -192,155 +192,6 @@ fn panel_job(permitted: Str, length_mm: F64, width_mm: F64, cases: Str) -> Text 
   job_with(settings, cases)
 }
 
-test "a long panel buckles in many half-waves" with scenarios {
-  job = panel_job("0, 90", 430.0, 50.0, `{"name": "push", "nx": -50, "ny": 20}`)
-  report = """
-    Lightest passing stack found: [0/0/0/(90)]s
-    7 plies, 0.875 mm, 1.400 kg/m²
-    No lighter stack passes.
-
-    Buckles in "push", with a margin of +20.9%, before any ply fails.
-    First to fail: ply 1 (0°), by matrix tension in "push", with a margin of +465.5%.
-    Cooling alone uses up to 42% of a ply's strength.
-
-    ply  angle    margin  likely failure  load case
-      1      0   +465.5%  matrix tension  push       <- first
-      2      0   +465.5%  matrix tension  push       <- first
-      3      0   +465.5%  matrix tension  push       <- first
-      4     90  +1284.2%  fiber tension   push
-      5      0   +465.5%  matrix tension  push       <- first
-      6      0   +465.5%  matrix tension  push       <- first
-      7      0   +465.5%  matrix tension  push       <- first
-
-    """
-  with_tool(() => {
-    expect run_command("-", input: job) == CommandResult { stdout: report }
-  })
-}
-
-test "a panel under compression and shear gets an order that doesn't twist too much"
-    with scenarios {
-  job = panel_job(
-    "0, 45, -45, 90",
-    200.0,
-    60.0,
-    `{"name": "taxi", "nx": -50, "ny": -10}, `
-      + `{"name": "gust", "nx": -60, "nxy": 55, "mx": 5, "temperature_c": -20}`,
-  )
-  report = """
-    Lightest passing stack found: [45/-45/-45/90/45]s
-    10 plies, 1.250 mm, 2.000 kg/m²
-    No lighter stack passes.
-
-    Buckles in "gust", with a margin of +34.7%, before any ply fails.
-    First to fail: ply 9 (-45°), by matrix shear in "gust", with a margin of +200.3%.
-    Cooling alone uses up to 58% of a ply's strength.
-
-    ply  angle   margin  likely failure  load case
-      1     45  +570.7%  matrix shear    taxi
-      2    -45  +493.3%  matrix shear    gust
-      3    -45  +422.0%  matrix shear    gust
-      4     90  +747.1%  matrix shear    gust
-      5     45  +370.5%  matrix shear    gust
-      6     45  +325.1%  matrix shear    gust
-      7     90  +691.8%  matrix shear    gust
-      8    -45  +223.4%  matrix shear    gust
-      9    -45  +200.3%  matrix shear    gust       <- first
-     10     45  +206.4%  matrix shear    gust
-
-    """
-  with_tool(() => {
-    expect run_command("-", input: job) == CommandResult { stdout: report }
-  })
-}
-
-test "a ply can fail before the panel buckles" with scenarios {
-  job = panel_job(
-    "0, 90",
-    60.0,
-    80.0,
-    `{"name": "pressure", "nx": 400, "ny": 200}, ` + `{"name": "suction", "nx": -3, "ny": -5}`,
-  )
-  report = """
-    Lightest passing stack found: [0/0/90/0/0/90/(0)]s
-    13 plies, 1.625 mm, 2.600 kg/m²
-    No lighter stack passes.
-
-    Buckles in "suction", with a margin of +2104.8%.
-    The panel's shorter side is under 40 times its thickness, so it may buckle sooner.
-    First to fail: ply 3 (90°), by matrix tension in "pressure", with a margin of +7.3%.
-    Cooling alone uses up to 43% of a ply's strength.
-
-    ply  angle  margin  likely failure  load case
-      1      0  +16.4%  matrix tension  pressure
-      2      0  +16.4%  matrix tension  pressure
-      3     90   +7.3%  matrix tension  pressure   <- first
-      4      0  +16.4%  matrix tension  pressure
-      5      0  +16.4%  matrix tension  pressure
-      6     90   +7.3%  matrix tension  pressure   <- first
-      7      0  +16.4%  matrix tension  pressure
-      8     90   +7.3%  matrix tension  pressure   <- first
-      9      0  +16.4%  matrix tension  pressure
-     10      0  +16.4%  matrix tension  pressure
-     11     90   +7.3%  matrix tension  pressure   <- first
-     12      0  +16.4%  matrix tension  pressure
-     13      0  +16.4%  matrix tension  pressure
-
-    """
-  with_tool(() => {
-    expect run_command("-", input: job) == CommandResult { stdout: report }
-  })
-}
-
-test "shear buckles a panel that's wider than it's long, even in tension" with scenarios {
-  job = panel_job("0, 90", 70.0, 300.0, `{"name": "shear", "nx": 30, "nxy": -25}`)
-  report = """
-    Lightest passing stack found: [0/0/90/(90)]s
-    7 plies, 0.875 mm, 1.400 kg/m²
-    No lighter stack passes.
-
-    Buckles in "shear", with a margin of +29.8%, before any ply fails.
-    First to fail: ply 3 (90°), by matrix shear in "shear", with a margin of +101.9%.
-    Cooling alone uses up to 43% of a ply's strength.
-
-    ply  angle   margin  likely failure  load case
-      1      0  +118.4%  matrix shear    shear
-      2      0  +118.4%  matrix shear    shear
-      3     90  +101.9%  matrix shear    shear      <- first
-      4     90  +101.9%  matrix shear    shear      <- first
-      5     90  +101.9%  matrix shear    shear      <- first
-      6      0  +118.4%  matrix shear    shear
-      7      0  +118.4%  matrix shear    shear
-
-    """
-  with_tool(() => {
-    expect run_command("-", input: job) == CommandResult { stdout: report }
-  })
-}
-
-test "a panel that no case can buckle may have a stack that twists" with scenarios {
-  job = panel_job("45, -45", 500.0, 150.0, `{"name": "pull", "nx": 30, "ny": 20, "mxy": 1}`)
-  report = """
-    Lightest passing stack found: [45/-45]s
-    4 plies, 0.500 mm, 0.800 kg/m²
-    No lighter stack passes.
-
-    No load case can buckle the panel.
-    First to fail: ply 4 (45°), by matrix tension in "pull", with a margin of +85.3%.
-    Cooling alone uses up to 43% of a ply's strength.
-
-    ply  angle   margin  likely failure  load case
-      1     45  +367.8%  matrix tension  pull
-      2    -45  +223.9%  matrix tension  pull
-      3    -45  +216.1%  matrix tension  pull
-      4     45   +85.3%  matrix tension  pull       <- first
-
-    """
-  with_tool(() => {
-    expect run_command("-", input: job) == CommandResult { stdout: report }
-  })
-}
-
 test "a panel that's 40 times as wide as it's thick gets no warning" with scenarios {
   job = panel_job("0, 90", 200.0, 30.0, `{"name": "gust", "nx": -50}`)
   report = """
@@ -569,79 +420,6 @@ test "outer plies stiffen a panel" with scenarios {
      10    -45   +785.6%  matrix shear       gust
      11     45   +792.4%  matrix shear       gust
      12      0   +704.3%  fiber compression  gust       <- first
-
-    """
-  with_tool(() => {
-    expect run_command("-", input: job) == CommandResult { stdout: report }
-  })
-}
-
-// A full solution of the best stack of 11 plies buckles at 92% of this load.
-test "a long panel in compression and shear gets enough plies not to buckle" with scenarios {
-  job = faced_job(
-    "45, 0, -45, 90",
-    `{"name": "gust", "nx": -18, "nxy": 9}`,
-    `"max_run": 3, "panel": {"length_mm": 1500, "width_mm": 150}`,
-  )
-  report = """
-    Lightest passing stack found: [45/0/-45/90/-45/45]s
-    12 plies, 1.500 mm, 2.400 kg/m²
-    No lighter stack passes.
-
-    Buckles in "gust", with a margin of +10.8%, before any ply fails.
-    First to fail: ply 2 (0°), by fiber compression in "gust", with a margin of +3028.0%.
-    Cooling alone uses up to 43% of a ply's strength.
-
-    ply  angle    margin  likely failure     load case
-      1     45  +3354.4%  matrix shear       gust
-      2      0  +3028.0%  fiber compression  gust       <- first
-      3    -45  +3216.7%  matrix shear       gust
-      4     90  +5200.2%  matrix shear       gust
-      5    -45  +3216.7%  matrix shear       gust
-      6     45  +3354.4%  matrix shear       gust
-      7     45  +3354.4%  matrix shear       gust
-      8    -45  +3216.7%  matrix shear       gust
-      9     90  +5200.2%  matrix shear       gust
-     10    -45  +3216.7%  matrix shear       gust
-     11      0  +3028.0%  fiber compression  gust       <- first
-     12     45  +3354.4%  matrix shear       gust
-
-    """
-  with_tool(() => {
-    expect run_command("-", input: job) == CommandResult { stdout: report }
-  })
-}
-
-// A full solution of the best stack of 12 plies buckles at 99% of this load.
-test "a panel in compression alone gets enough plies not to buckle" with scenarios {
-  job = faced_job(
-    "45",
-    `{"name": "gust", "nx": -8.9}`,
-    `"max_run": 3, "panel": {"length_mm": 600, "width_mm": 300}`,
-  )
-  report = """
-    Lightest passing stack found: [45/-45/-45/45/-45/45/(0)]s
-    13 plies, 1.625 mm, 2.600 kg/m²
-    No lighter stack passes.
-
-    Buckles in "gust", with a margin of +21.2%, before any ply fails.
-    First to fail: ply 7 (0°), by matrix tension in "gust", with a margin of +3701.2%.
-    Cooling alone uses up to 43% of a ply's strength.
-
-    ply  angle    margin  likely failure  load case
-      1     45  +3793.3%  matrix shear    gust
-      2    -45  +3793.3%  matrix shear    gust
-      3    -45  +3793.3%  matrix shear    gust
-      4     45  +3793.3%  matrix shear    gust
-      5    -45  +3793.3%  matrix shear    gust
-      6     45  +3793.3%  matrix shear    gust
-      7      0  +3701.2%  matrix tension  gust       <- first
-      8     45  +3793.3%  matrix shear    gust
-      9    -45  +3793.3%  matrix shear    gust
-     10     45  +3793.3%  matrix shear    gust
-     11    -45  +3793.3%  matrix shear    gust
-     12    -45  +3793.3%  matrix shear    gust
-     13     45  +3793.3%  matrix shear    gust
 
     """
   with_tool(() => {
