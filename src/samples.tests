@@ -103,6 +103,14 @@ pub fn DrawnPly.material(self) -> Material {
   }
 }
 
+// Returns every multiple of the step, from just above -90 degrees up to 90. It has to divide 90.
+pub fn evenly_spaced(step_degrees: Int) -> List<Angle> {
+  List.filled_by(
+    180 / step_degrees,
+    i => angles.Degrees.units(((i + 1) * step_degrees - 90) * 10_000),
+  )
+}
+
 pub fn stack_of(half: [Angle], middle: Angle? = none) -> Stack {
   rules = Rules { angles: half + [middle else 0], max_run: 1000 }
   Stack.mirror(half, middle, rules) else panic("a test's stack is balanced")
