@@ -10,6 +10,12 @@ test "a missing file or a bad command line is refused" with scenarios {
   expect run_tool("").exit_code == 2
 }
 
+test "a misspelled load is refused, and not taken as zero" with scenarios {
+  job = JobFile { ..JobFile.example(), load_cases: [Case { name: "gust", nx: 300.0 }] }
+  result = run_tool("-", input: job.text().replace(`"nx"`, `"Nx"`))
+  expect result.exit_code == 2 and result.stdout == "" and result.stderr.contains("Nx")
+}
+
 test "a slanted angle without its opposite is refused" with scenarios {
   job = JobFile { ..JobFile.example(), angles: [0, 45, 90] }
   expect run(job) == refusal(`"angles": 45 needs -45 to balance it`)

@@ -42,13 +42,15 @@ test "a panel that's only used hot has to survive cooling to room temperature" w
   job = JobFile {
     cure_temperature_c: 300.0,
     angles: [45, -45],
-    max_run: 2,
+    max_run: each(2, 3),
     load_cases: [Case { name: "oven", nx: 1.0, temperature_c: 300.0 }],
   }
 
   result = run(job, max_plies: 8)
   expect result.exit_code == 1 and result.stdout == ""
-  expect result.stderr.contains("breaks from cooling alone, such as [45/-45]s")
+  expect result.stderr.contains(
+    "Every stack that was tried breaks from cooling alone, such as [45/-45]s"
+  )
   expect result.stderr.contains(`by matrix tension in "cooling to room temperature"`)
 }
 
@@ -131,4 +133,33 @@ test "if no stack with the outer plies passes, the last line says why" with scen
   expect result.exit_code == 1 and result.stdout == ""
   expect result.stderr.starts_with("Found no passing stack of up to {max_plies} plies.\n{reason}")
   expect result.stderr.lines().size == 2
+}
+
+test "an outer ply that isn't permitted is blamed before a run that's too long" with scenarios {
+  job = JobFile {
+    angles: [0, 45, -45, 90],
+    max_run: 3,
+    outer_plies: [0, 0, 0, 0, 30],
+    load_cases: [Case { name: "pull", nx: 100.0 }],
+  }
+
+  expect run(job) == none_passes([
+    "Found no passing stack of up to 200 plies.",
+    "The outer plies include 30°, which isn't one of the permitted angles.",
+  ])
+}
+
+test "max_run is blamed if the plies that balance the outer ones make too long a run"
+    with scenarios {
+  job = JobFile {
+    angles: [0, 45, -45, 90],
+    max_run: 2,
+    outer_plies: [45, 45],
+    load_cases: [Case { name: "pull", nx: 10.0 }],
+  }
+
+  expect run(job, max_plies: 8) == none_passes([
+    "Found no passing stack of up to 8 plies.",
+    "With this max_run, these outer plies need more than 8 plies.",
+  ])
 }

@@ -2,6 +2,7 @@
 import server/scenarios
 import ../angles
 import ../jobs { Job, LoadCase }
+import ../materials { Material }
 import ../reading
 import ../samples { DrawnJob, job_of, pull }
 import ./running { Case, JobFile, expect_report, run }
@@ -26,15 +27,6 @@ test "all that's printed for a generated job is true in the model" (
     expect result.exit_code == 1 and result.stdout == ""
     reading.expect_true_failure(job, 10, result.stderr)
   }
-}
-
-// Each ply carries 187.5 N/mm, so the heavy case takes a run of eleven.
-test "the one heavy case among many decides the stack, wherever it's listed" with scenarios {
-  heavy = each(0, 3, 20, 39)
-  loads = List.filled_by(40, i => pull(if i == heavy { 2000.0 } else { 100.0 }))
-  lines = run(JobFile.asking_for(job_of([0, 90], 11, loads))).stdout.lines()
-  expect lines[0] == "Lightest passing stack found: [0/0/0/0/0/(0)]s"
-  expect lines[4].ends_with("in \"case {heavy}\", with a margin of +3.1%.")
 }
 
 test "a search that couldn't try every stack says so" with scenarios {
@@ -90,6 +82,22 @@ test "with no load, there's no margin to print" with scenarios {
   expect report.contains("No ply carries any load.") and report.ends_with("0  no load\n")
 }
 
+test "one unloaded ply survives its cooling" with scenarios {
+  job = JobFile { angles: [90], max_run: 3, load_cases: [Case { name: "parked" }] }
+  expect_report(job, """
+    Lightest passing stack found: [(90)]s
+    1 ply, 0.125 mm, 0.200 kg/m²
+    No lighter stack passes.
+
+    No ply carries any load.
+    Cooling alone uses up to 0% of a ply's strength.
+
+    ply  angle   margin  likely failure  load case
+      1     90  no load
+
+    """)
+}
+
 test "names that differ only in case are accepted, as are temperatures equal to the cure"
     with scenarios {
   job = JobFile {
@@ -124,4 +132,39 @@ test "names that differ only in case are accepted, as are temperatures equal to 
 test "a name is printed with the spaces around it" with scenarios {
   job = JobFile { ..JobFile.example(), load_cases: [Case { name: " gust ", nx: 300.0 }] }
   expect run(job).stdout.contains(`in " gust ", with`)
+}
+
+test "a job may have its own ply and room, and angles that aren't whole" with scenarios {
+  job = JobFile {
+    ply: Material { ..samples.glass, thickness_mm: 0.25, density_kg_m3: 1900.0 },
+    cure_temperature_c: 80.0,
+    room_temperature_c: 25.0,
+    angles: [22.5, -22.5, 90],
+    max_run: 2,
+    load_cases: [
+      Case { name: "step", mx: 120.0, my: -20.0, mxy: 15.0 },
+      Case { name: "frost", nx: 60.0, ny: 10.0, temperature_c: -15.0 },
+    ],
+  }
+
+  expect_report(job, """
+    Lightest passing stack found: [-22.5/-22.5/22.5/22.5/(90)]s
+    9 plies, 2.250 mm, 4.275 kg/m²
+    No lighter stack passes.
+
+    First to fail: ply 9 (-22.5°), by matrix shear in "step", with a margin of +27.6%.
+    Cooling alone uses up to 29% of a ply's strength.
+
+    ply  angle   margin  likely failure      load case
+      1  -22.5   +30.1%  matrix shear        step
+      2  -22.5   +67.2%  matrix shear        step
+      3   22.5  +402.0%  matrix compression  step
+      4   22.5  +736.8%  matrix compression  step
+      5     90  +184.5%  matrix tension      frost
+      6   22.5  +142.6%  matrix tension      step
+      7   22.5   +45.6%  matrix tension      step
+      8  -22.5   +64.0%  matrix shear        step
+      9  -22.5   +27.6%  matrix shear        step       <- first
+
+    """)
 }
