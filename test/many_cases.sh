@@ -1,9 +1,10 @@
 #!/bin/sh
 # Jobs with a thousand load cases have to take seconds in the built program, $PROGRAM.
 set -eu
+. "$(dirname "$0")/jobs.sh"
 
-usual='"angles": [0, 45, -45, 90]'
-steps="\"angles\": [$(seq -s, -75 15 90)]"
+usual='"angles": [0, 45, -45, 90], "max_run": 3'
+steps="\"angles\": [$(seq -s, -75 15 90)], \"max_run\": 3"
 outer='"outer_plies": [45, -45]'
 panel='"panel": {"length_mm": 500, "width_mm": 150}'
 
@@ -40,21 +41,6 @@ varied() {
       printf "\"temperature_c\": %d, \"name\": \"c%d\"}\n", 41 * i % 101 - 30, i
     }
   }'
-}
-
-# Writes job.json, from these members and the load cases on standard input.
-write_job() {
-  cat > job.json <<END
-{
-  "ply": {
-    "thickness_mm": 0.125, "density_kg_m3": 1600,
-    "e1_gpa": 135, "e2_gpa": 10, "g12_gpa": 5, "nu12": 0.3,
-    "alpha1_ppm_per_c": -0.3, "alpha2_ppm_per_c": 28,
-    "xt_mpa": 1500, "xc_mpa": 1200, "yt_mpa": 60, "yc_mpa": 250, "s_mpa": 70
-  },
-  "max_run": 3, "cure_temperature_c": 120, $1, "load_cases": [$(paste -sd,)]
-}
-END
 }
 
 # Machines and builds differ, so the limit is four times what a job of four cases takes here. For a
