@@ -1,5 +1,5 @@
 import ./model
-import ./samples { OuterChoices, SmallRun, candidate_of, job_of, pull, with_outer }
+import ./samples { OuterChoices, SmallRun, candidate_of, evenly_spaced, job_of, pull, with_outer }
 
 test "every change keeps a half balanced, and as thick as it was" (seed: u64) {
   var rng = random.new(seed), half: List<Angle> = [0, 30, -30, 90, 45, 0, -45]
@@ -13,7 +13,7 @@ test "every change keeps a half balanced, and as thick as it was" (seed: u64) {
 }
 
 test "it finds the stack that a pull needs, among every whole degree" {
-  job = job_of(List.filled_by(180, i => angles.Degrees.units((i - 89) * 10_000)), 20, [pull(1e5)])
+  job = job_of(evenly_spaced(1), 20, [pull(1e5)])
   ply_count = each(1, 2, 9)
   expect best_found(job, ply_count, [])?.stack.plies == List.filled(ply_count, Angle(0))
 }

@@ -1,3 +1,4 @@
+import ./samples
 import ./stacks { Rules, Stack }
 
 fn mixes_of(from: [Angle], size: Int) -> List<Text> {
@@ -13,7 +14,7 @@ test "each balanced mix is listed once" {
 }
 
 test "many slanted pairs are quickly found not to fill an odd number of plies" {
-  expect mixes_of(List.filled_by(89, i => angles.Degrees.units((i + 1) * 10_000)), 99).is_empty()
+  expect mixes_of(families(samples.evenly_spaced(1).filter(is_slanted)), 99).is_empty()
 }
 
 test "mixes are counted without listing them" {

@@ -2,7 +2,10 @@ import ./angles { Angle }
 import ./laminates { Load }
 import ./materials { Material }
 import ./reading
-import ./samples { Drawn, DrawnJob, DrawnPanel, DrawnPly, OuterChoices, SmallRun, job_of }
+import ./samples {
+  Drawn, DrawnJob, DrawnPanel, DrawnPly, OuterChoices, SmallRun, evenly_spaced, job_of,
+  odd_force_step,
+}
 import ./search
 
 fn expect_true_answer(job: Job, max_plies: Int) {
@@ -24,8 +27,8 @@ test "the report of an annealed stack is true in the model" (
   set_time_limit(120s)
 
   // With this many angles, annealing starts at six plies. These loads never need sixty.
-  permitted: List<Angle> = List.filled_by(90, i => angles.Degrees.units((i - 44) * 20_000))
-  loads = cases.map(case => Load { ..case.load(6.137, 1.93), degrees_above_cure: -20.0 })
+  permitted = evenly_spaced(2)
+  loads = cases.map(case => Load { ..case.load(odd_force_step, 1.93), degrees_above_cure: -20.0 })
   job = job_of(permitted, max_run, loads, ply.material())
   outcome = search.choose(job, 60)
   :passing(design) = outcome.finding else panic("no stack was found")
@@ -34,9 +37,8 @@ test "the report of an annealed stack is true in the model" (
 
 test "the report of a thick stack is true in the model, and admits that one may have been missed" {
   set_time_limit(120s)
-  permitted: List<Angle> = List.filled_by(36, i => angles.Degrees.units((i - 17) * 50_000))
   case = Drawn { forces: [9, 4, -3], moments: [2, -5, 1], chill: 5 }
-  job = job_of(permitted, 2, [case.load(90.0, each(0.0, 20.0))], samples.glass)
+  job = job_of(evenly_spaced(5), 2, [case.load(90.0, each(0.0, 20.0))], samples.glass)
   outcome = search.choose(job, 200)
   :passing(design) = outcome.finding else panic("no stack was found")
   report = describe_design(job, design, outcome.ruled_out)
@@ -90,7 +92,7 @@ test "after a hot cure, the message when nothing passes is true in the model" (
 ) {
   set_time_limit(120s)
   permitted: List<Angle> = each([0, 90], [0, 45, -45], [20, -20, 90])
-  var load = case.load(306.85, 0.0)
+  var load = case.load(50.0 * odd_force_step, 0.0)
   load.degrees_above_cure -= 200.0
   job = Job { ..job_of(permitted, max_run, [load], ply.material()), panel: panel?.panel() }
   for max_plies in [4, 6, 9] { expect_true_answer(job, max_plies) }

@@ -144,6 +144,11 @@ pub fn DrawnPanel.panel(self) -> Panel {
 type Level = Int where -9 <= it <= 9
 type Chill = Int where 0 <= it <= 20
 
+// What one level of a generated load is usually worth. The odd sizes of these steps keep a load
+// from being exactly what a stack can carry.
+pub const odd_force_step = 6.137
+pub const odd_moment_step = 0.7193
+
 // A generated load case. The coldest ones crack a cross-ply with no load at all.
 pub data Drawn { forces: [Level; 3], moments: [Level; 3], chill: Chill }
 
@@ -212,10 +217,9 @@ pub fn DrawnJob.job(self) -> Job {
     permitted.push_unique(angles.opposite(choices[choice]))
   }
 
-  // The odd sizes of these steps keep a load from being exactly what a stack can carry.
   loads = List.filled_by(
     @cases.size,
-    i => @cases[i].load(6.137, if @bent_cases[i] { 0.7193 } else { 0.0 }),
+    i => @cases[i].load(odd_force_step, if @bent_cases[i] { odd_moment_step } else { 0.0 }),
   )
   job_of(permitted, @max_run, loads, @ply.material())
 }

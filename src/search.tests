@@ -1,11 +1,12 @@
 import random
-import ./angles { Angle }
+import ./angles { Angle, Degrees }
 import ./laminates { Load }
 import ./matrices { Vector }
 import ./model
 import ./ritz
 import ./samples {
-  Drawn, DrawnJob, DrawnPanel, OuterChoices, SmallRun, job_of, pull, with_outer, with_panel,
+  Drawn, DrawnJob, DrawnPanel, OuterChoices, SmallRun, evenly_spaced, job_of, odd_force_step,
+  odd_moment_step, pull, with_outer, with_panel,
 }
 
 fn chosen(job: Job, max_plies: Int) -> Text {
@@ -133,7 +134,7 @@ fn many_loads(seed: u64, count: Int, moment_step: F64) -> List<Load> {
       forces: [rng.between(-9, 9), rng.between(-9, 9), rng.between(-9, 9)],
       moments: [rng.between(-9, 9), rng.between(-9, 9), rng.between(-9, 9)],
       chill: rng.between(0, 8),
-    }.load(6.137, moment_step)
+    }.load(odd_force_step, moment_step)
   })
 }
 
@@ -144,7 +145,7 @@ test "with many load cases, the choice is still the model's" (
   panel: DrawnPanel?,
 ) {
   set_time_limit(120s)
-  loads = many_loads(seed, 30, if has_bending { 0.7193 } else { 0.0 })
+  loads = many_loads(seed, 30, if has_bending { odd_moment_step } else { 0.0 })
   plain = Job { ..job_of([0, 45, -45, 90], 3, loads, samples.carbon), panel: panel?.panel() }
   job = if outer is some(choices) { samples.with_drawn_outer(plain, choices) } else { plain }
   expect_models_choice(job, 2 * job.rules.outer.size + 7)
@@ -155,7 +156,8 @@ test "with many load cases, an annealed stack's factors are the model's, whateve
   panel: DrawnPanel?,
 ) {
   set_time_limit(120s)
-  loads = many_loads(seed, 40, 0.7193).map(load => Load { ..load, forces: load.forces.scaled(9.0) })
+  loads = many_loads(seed, 40, odd_moment_step)
+    .map(load => Load { ..load, forces: load.forces.scaled(9.0) })
   job = Job { ..job_of([0, 30, -30, 60, -60, 90], 3, loads, samples.carbon), panel: panel?.panel() }
   found = annealing.best_found(job, 14, []) else panic("the rules allow a stack")
   expect_as_good(job, found, found.stack.plies)
@@ -183,9 +185,7 @@ test "a thickness that's too thin to balance the outer plies is ruled out, and n
 }
 
 test "with outer plies, annealing starts no sooner than it does without them for a moment" {
-  step = each(1, 5, 15, 45, 90)
-  permitted: List<Angle> =
-    List.filled_by(180 / step, i => angles.Degrees.units((90 - i * step) * 10_000))
+  permitted = evenly_spaced(each(1, 5, 15, 45, 90))
   max_run = each(1, 3)
   bent = job_of(permitted, max_run, [Load { ..pull(1.0), moments: Vector { x: 1.0 } }])
   faced = with_outer(job_of(permitted, max_run, [pull(1.0)]), each([0], [90, 0, 90]))
@@ -234,12 +234,9 @@ test "a panel makes it try every order only if a case can buckle it" {
 // report says that none can be built.
 test "a thickness is only annealed if it has stacks, and then one of them is found" {
   set_time_limit(120s)
-  var permitted: List<Angle> = each([], [0], [90], [90, 0])
-  for pair in 1..=each(0, 1, 2, 89) {
-    angle = angles.Degrees.units(pair * 10_000)
-    permitted.append([angle, -angle])
-  }
-
+  straight: List<Angle> = each([], [0], [90], [90, 0])
+  pairs = each(0, 1, 2, 89)
+  permitted = straight + evenly_spaced(1).filter(angle => 0 < angle.abs() <= Degrees(pairs))
   if permitted.is_empty() { return }
 
   load = Load { ..pull(1e9), moments: Vector { x: each(0.0, 1.0) } }
@@ -334,7 +331,7 @@ test "an annealed stack obeys the rules, and the model finds that every ply surv
   set_time_limit(120s)
 
   // With this many angles, annealing starts at six plies. These loads never need sixty.
-  permitted: List<Angle> = List.filled_by(90, i => angles.Degrees.units((i - 44) * 20_000))
+  permitted = evenly_spaced(2)
   loads = cases.map(case => Load { ..case.load(10.0, 2.0), degrees_above_cure: -50.0 })
   job = job_of(permitted, max_run, loads)
   :passing(design) = choose(job, 60).finding else panic("no stack was found")
