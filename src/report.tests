@@ -1,5 +1,4 @@
 import ./angles { Angle }
-import ./laminates { Load }
 import ./materials { Material }
 import ./reading
 import ./samples {
@@ -17,33 +16,6 @@ fn expect_true_answer(job: Job, max_plies: Int) {
       reading.expect_true_failure(job, max_plies, message)
     }
   }
-}
-
-test "the report of an annealed stack is true in the model" (
-  ply: DrawnPly,
-  cases: [Drawn; 2],
-  max_run: SmallRun,
-) {
-  set_time_limit(120s)
-
-  // With this many angles, annealing starts at six plies. These loads never need sixty.
-  permitted = evenly_spaced(2)
-  loads = cases.map(case => Load { ..case.load(odd_force_step, 1.93), degrees_above_cure: -20.0 })
-  job = job_of(permitted, max_run, loads, ply.material())
-  outcome = search.choose(job, 60)
-  :passing(design) = outcome.finding else panic("no stack was found")
-  reading.expect_true_report(job, describe_design(job, design, outcome.ruled_out))
-}
-
-test "the report of a thick stack is true in the model, and admits that one may have been missed" {
-  set_time_limit(120s)
-  case = Drawn { forces: [9, 4, -3], moments: [2, -5, 1], chill: 5 }
-  job = job_of(evenly_spaced(5), 2, [case.load(90.0, each(0.0, 20.0))], samples.glass)
-  outcome = search.choose(job, 200)
-  :passing(design) = outcome.finding else panic("no stack was found")
-  report = describe_design(job, design, outcome.ruled_out)
-  expect design.stack.plies.size > 50 and report.contains("not every stack was tried")
-  reading.expect_true_report(job, report)
 }
 
 test "the message when nothing passes is true in the model, for each kind of rules and few plies" {
@@ -124,16 +96,4 @@ test "all that's said about a stack with outer plies is true in the model" (
   set_time_limit(120s)
   job = samples.with_drawn_outer(Job { ..drawn.job(), panel: panel?.panel() }, outer)
   for between in [1, 8] { expect_true_answer(job, 2 * outer.size + between) }
-}
-
-test "the report of a panel that's too thick to try every order is true in the model" {
-  set_time_limit(120s)
-  case = Drawn { forces: each([-9, 4, -3], [0, 0, 8], [-2, -5, 0]), moments: [0, 0, 0], chill: 5 }
-  loaded = job_of([0, 45, -45, 90], 3, [case.load(40.0, 0.0)], samples.carbon)
-  job = samples.with_panel(loaded, 500.0, 250.0)
-  outcome = search.choose(job, 60)
-  :passing(design) = outcome.finding else panic("no stack was found")
-  report = describe_design(job, design, outcome.ruled_out)
-  expect report.contains("Above 19 plies, not every stack was tried")
-  reading.expect_true_report(job, report)
 }

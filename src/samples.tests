@@ -1,4 +1,5 @@
 // Values that the tests of several modules share.
+import random
 import ./angles { Angle }
 import ./buckling { Panel }
 import ./candidates { Candidate }
@@ -158,6 +159,19 @@ pub fn Drawn.load(self, force_step: F64, moment_step: F64) -> Load {
     moments: vector_of(@moments).scaled(moment_step),
     degrees_above_cure: -10.0 * F64(@chill),
   }
+}
+
+// Generated lists are mostly short, so these are drawn from a seed. Each is of about the same size,
+// so that many of them limit some stack.
+pub fn many_loads(seed: u64, count: Int, moment_step: F64) -> List<Load> {
+  var rng = random.new(seed)
+  List.filled_by(count, _ => {
+    Drawn {
+      forces: [rng.between(-9, 9), rng.between(-9, 9), rng.between(-9, 9)],
+      moments: [rng.between(-9, 9), rng.between(-9, 9), rng.between(-9, 9)],
+      chill: rng.between(0, 8),
+    }.load(odd_force_step, moment_step)
+  })
 }
 
 fn vector_of(levels: [Level]) -> Vector {

@@ -192,7 +192,7 @@ fn one_order(
   Candidate.of(job, half, middle, rival, edit order)
 }
 
-fn best_of_every_order(job: Job, ply_count: Int) -> Candidate? {
+pub fn best_of_every_order(job: Job, ply_count: Int) -> Candidate? {
   claim is_strong_enough(result) or none_passes(job, ply_count)
 
   var best: Candidate? = none

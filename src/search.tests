@@ -1,12 +1,12 @@
-import random
 import ./angles { Angle, Degrees }
+import ./comparing { expect_as_good }
 import ./laminates { Load }
 import ./matrices { Vector }
 import ./model
 import ./ritz
 import ./samples {
-  Drawn, DrawnJob, DrawnPanel, OuterChoices, SmallRun, evenly_spaced, job_of, odd_force_step,
-  odd_moment_step, pull, with_outer, with_panel,
+  Drawn, DrawnJob, DrawnPanel, OuterChoices, SmallRun, evenly_spaced, job_of, many_loads,
+  odd_force_step, odd_moment_step, pull, with_outer, with_panel,
 }
 
 fn chosen(job: Job, max_plies: Int) -> Text {
@@ -37,15 +37,6 @@ test "if nothing passes, the closest stack is reported" {
   expect chosen(job_of([0], 9, [pull(900.0)]), 4) == "closest [0/0]s"
   expect chosen(job_of([0], 3, [pull(900.0)]), 9) == "closest [0/(0)]s"
   expect chosen(job_of([45, -45], 1, [pull(1.0)]), 9) == "closest none"
-}
-
-// The search ranks its stack as the model does, and the model's best stack is no better.
-fn expect_as_good(job: Job, found: Candidate, best: [Angle]) {
-  expect not model.twists_too_much(job, found.stack.plies)
-  for rank in [model.rank(job, found.stack.plies), model.rank(job, best)] {
-    expect model.agree(found.load_factor, rank.lesser)
-    expect model.agree(found.other_factor else F64.infinity(), rank.other)
-  }
 }
 
 fn expect_models_choice(job: Job, max_plies: Int) {
@@ -125,19 +116,6 @@ test "in a full solution of its plate, a proposed panel has all of its buckling 
   }
 }
 
-// Generated lists are mostly short, so these are drawn from a seed. Each is of about the same size,
-// so that many of them limit some stack.
-fn many_loads(seed: u64, count: Int, moment_step: F64) -> List<Load> {
-  var rng = random.new(seed)
-  List.filled_by(count, _ => {
-    Drawn {
-      forces: [rng.between(-9, 9), rng.between(-9, 9), rng.between(-9, 9)],
-      moments: [rng.between(-9, 9), rng.between(-9, 9), rng.between(-9, 9)],
-      chill: rng.between(0, 8),
-    }.load(odd_force_step, moment_step)
-  })
-}
-
 test "with many load cases, the choice is still the model's" (
   seed: u64,
   has_bending: Bool,
@@ -149,19 +127,6 @@ test "with many load cases, the choice is still the model's" (
   plain = Job { ..job_of([0, 45, -45, 90], 3, loads, samples.carbon), panel: panel?.panel() }
   job = if outer is some(choices) { samples.with_drawn_outer(plain, choices) } else { plain }
   expect_models_choice(job, 2 * job.rules.outer.size + 7)
-}
-
-test "with many load cases, an annealed stack's factors are the model's, whatever their order" (
-  seed: u64,
-  panel: DrawnPanel?,
-) {
-  set_time_limit(120s)
-  loads = many_loads(seed, 40, odd_moment_step)
-    .map(load => Load { ..load, forces: load.forces.scaled(9.0) })
-  job = Job { ..job_of([0, 30, -30, 60, -60, 90], 3, loads, samples.carbon), panel: panel?.panel() }
-  found = annealing.best_found(job, 14, []) else panic("the rules allow a stack")
-  expect_as_good(job, found, found.stack.plies)
-  expect annealing.best_found(Job { ..job, cases: job.cases.reversed() }, 14, []) == found
 }
 
 test "the plies between the outer ones balance them and break up their runs, or there are none" {
@@ -243,7 +208,7 @@ test "a thickness is only annealed if it has stacks, and then one of them is fou
   job = job_of(permitted, each(1..=3), [load])
   for ply_count in [1, 2, 3, 4, 5, 6, 7, 8, 9, 40, 41, 42, 43] {
     if method_for(job, ply_count) != :annealing { continue }
-    expect annealing.best_found(job, ply_count, []) is some(found)
+    expect best_stack(job, ply_count, :annealing, []) is some(found)
       and found.stack.plies.size == ply_count
       and model.is_allowed(job, found.stack.plies)
   }
@@ -271,71 +236,4 @@ test "a thick stack gets just enough other plies to break up its runs" {
   // Slanted plies come in fours. Eight would make nine runs, which can't hold this many at 0.
   expect design.stack.plies.count(ply => ply == 0) > 9 * 4
   expect design.stack.plies.count(ply => ply != 0) == 12
-}
-
-// Annealing promises no best answer, so this uses fixed loads. It catches a change that weakens it.
-test "annealing finds as strong a stack as trying every order does" {
-  set_time_limit(120s)
-  case = each(
-    Drawn { forces: [9, 2, 3], moments: [4, 0, 0], chill: 5 },
-    Drawn { forces: [-9, 3, 0], moments: [0, 5, -3], chill: 8 },
-    Drawn { forces: [0, 0, 0], moments: [-9, 2, 5], chill: 0 },
-  )
-  job = job_of([0, 45, -45, 90], each(1, 3), [case.load(20.0, 5.0)])
-  best = best_of_every_order(job, 15) else panic("the rules allow a stack")
-  found = annealing.best_found(job, 15, []) else panic("annealing found no stack")
-  expect model.agree(found.load_factor, best.load_factor)
-}
-
-// In the last of these, a ply fails first, and so the orders of a mix tie.
-test "with a panel, annealing finds as good a stack as trying every order does" {
-  set_time_limit(120s)
-  (span, case) = each(
-    (300.0, Drawn { forces: [-9, 2, 3], moments: [4, 0, 0], chill: 5 }),
-    (200.0, Drawn { forces: [0, 0, 7], moments: [0, 0, 0], chill: 8 }),
-    (20.0, Drawn { forces: [9, -3, 2], moments: [0, 0, 0], chill: 0 }),
-  )
-  max_run = each(1, 3)
-  var job = with_panel(job_of([0, 45, -45, 90], max_run, [case.load(20.0, 5.0)]), 1.4 * span, span)
-  best = best_of_every_order(job, 15) else panic("the rules allow a stack")
-  var found = annealing.best_found(job, 15, []) else panic("annealing found no stack")
-
-  // A hopeless thickness gets just one round, and with this run limit that only comes close. It's
-  // given every round once the load is what the best stack carries.
-  if max_run == 1 and best.load_factor < 0.5 {
-    expect found.load_factor >= 0.99 * best.load_factor
-    job.cases[0].load = case.load(20.0 * best.load_factor, 5.0 * best.load_factor)
-    found = annealing.best_found(job, 15, []) else panic("annealing found no stack")
-  }
-
-  expect_as_good(job, found, best.stack.plies)
-}
-
-test "with outer plies, annealing finds as good a stack as trying every order does" {
-  set_time_limit(120s)
-  outer: List<Angle> = each([45, -45], [90, 0, 0], [45, 45])
-  load =
-    Drawn { forces: [9, -3, 2], moments: each([0, 0, 0], [0, 5, -3]), chill: 5 }.load(20.0, 5.0)
-  loaded = with_outer(job_of([0, 45, -45, 90], 2, [load]), outer)
-  job = each(loaded, with_panel(loaded, 280.0, 200.0))
-  ply_count = 2 * outer.size + 15
-  best = best_of_every_order(job, ply_count) else panic("the rules allow a stack")
-  found = annealing.best_found(job, ply_count, []) else panic("annealing found no stack")
-  expect_as_good(job, found, best.stack.plies)
-}
-
-test "an annealed stack obeys the rules, and the model finds that every ply survives" (
-  cases: [Drawn; 2],
-  max_run: SmallRun,
-) {
-  set_time_limit(120s)
-
-  // With this many angles, annealing starts at six plies. These loads never need sixty.
-  permitted = evenly_spaced(2)
-  loads = cases.map(case => Load { ..case.load(10.0, 2.0), degrees_above_cure: -50.0 })
-  job = job_of(permitted, max_run, loads)
-  :passing(design) = choose(job, 60).finding else panic("no stack was found")
-  plies = design.stack.plies
-  expect model.is_allowed(job, plies)
-  expect model.faces(job, plies).all(face => face.factor >= 1.0 - 1e-9)
 }
