@@ -90,28 +90,36 @@ test "annealing finds as strong a stack as trying every order does" {
   expect model.agree(found.load_factor, best.load_factor)
 }
 
-// In the last of these, a ply fails first, and so the orders of a mix tie.
+const mostly_pushed = Drawn { forces: [-9, 2, 3], moments: [4, 0, 0], chill: 5 }
+const sheared = Drawn { forces: [0, 0, 7], moments: [0, 0, 0], chill: 8 }
+const mostly_pulled = Drawn { forces: [9, -3, 2], moments: [0, 0, 0], chill: 0 }
+
+// With a max_run of 1, the loads are light enough for the best stack to pass, so they get every
+// round. In the last two of these, a ply fails first, and so the orders of a mix tie.
 test "with a panel, annealing finds as good a stack as trying every order does" {
   set_time_limit(120s)
-  (span, case) = each(
-    (300.0, Drawn { forces: [-9, 2, 3], moments: [4, 0, 0], chill: 5 }),
-    (200.0, Drawn { forces: [0, 0, 7], moments: [0, 0, 0], chill: 8 }),
-    (20.0, Drawn { forces: [9, -3, 2], moments: [0, 0, 0], chill: 0 }),
+  (span, max_run, load) = each(
+    (300.0, 1, mostly_pushed.load(2.5, 0.625)),
+    (300.0, 3, mostly_pushed.load(20.0, 5.0)),
+    (200.0, 1, sheared.load(8.69, 0.0)),
+    (200.0, 3, sheared.load(20.0, 0.0)),
+    (20.0, 1, mostly_pulled.load(20.0, 0.0)),
+    (20.0, 3, mostly_pulled.load(20.0, 0.0)),
   )
-  max_run = each(1, 3)
-  var job = with_panel(job_of([0, 45, -45, 90], max_run, [case.load(20.0, 5.0)]), 1.4 * span, span)
+  job = with_panel(job_of([0, 45, -45, 90], max_run, [load]), 1.4 * span, span)
   best = best_of_every_order(job, 15) else panic("the rules allow a stack")
-  var found = best_found(job, 15, []) else panic("annealing found no stack")
-
-  // A hopeless thickness gets just one round, and with this run limit that only comes close. It's
-  // given every round once the load is what the best stack carries.
-  if max_run == 1 and best.load_factor < 0.5 {
-    expect found.load_factor >= 0.99 * best.load_factor
-    job.cases[0].load = case.load(20.0 * best.load_factor, 5.0 * best.load_factor)
-    found = best_found(job, 15, []) else panic("annealing found no stack")
-  }
-
+  found = best_found(job, 15, []) else panic("annealing found no stack")
   expect_as_good(job, found, best.stack.plies)
+}
+
+// These loads are over twice what the best stack carries, so they get only a round or two.
+test "at a hopeless thickness with a max_run of 1, annealing comes within 1% of the best order" {
+  set_time_limit(120s)
+  (span, case) = each((300.0, mostly_pushed), (200.0, sheared))
+  job = with_panel(job_of([0, 45, -45, 90], 1, [case.load(20.0, 5.0)]), 1.4 * span, span)
+  best = best_of_every_order(job, 15) else panic("the rules allow a stack")
+  found = best_found(job, 15, []) else panic("annealing found no stack")
+  expect best.load_factor < 0.5 and found.load_factor >= 0.99 * best.load_factor
 }
 
 test "with outer plies, annealing finds as good a stack as trying every order does" {
