@@ -2,9 +2,10 @@
 import ./angles { Angle, is_slanted }
 import ./buckling { max_twist }
 import ./case_order { CaseOrder }
-import ./designs { Onset, first_buckle, first_crack, passes }
+import ./designs { Onset, first_buckle, first_crack }
 import ./jobs { Job }
 import ./laminates { Laminate }
+import ./passing { passes }
 import ./stacks { Stack, mirrored }
 
 // If the panel can buckle, load factors that differ by at most this share are tied.

@@ -1,9 +1,10 @@
 // Judges a stack against a job. Only `approve` can make a Design, and only a Design is proposed.
-import ./buckling { Panel, Plate, can_buckle, max_twist }
+import ./buckling { Plate, can_buckle, max_twist }
 import ./jobs { Job }
 import ./laminates { Laminate, Load, face_height }
 import ./materials { Material }
-import ./stacks { Stack, has_same_plies, obeys }
+import ./passing { carries, face_limit, passes, plate_of, pushes_or_shears, survives }
+import ./stacks { Stack }
 import ./strength { Limit, rounding_error }
 
 // A ply's limit in the load case that's worst for it.
@@ -22,52 +23,6 @@ pub type Design {
   pub readonly stack: Stack,
   pub readonly verdicts: List<Verdict>,
   pub readonly stability: Stability,
-}
-
-// When and how the ply at `index` fails at one of the stack's faces, which are numbered from the
-// top. The claims below rest on this, so it mustn't call the code in this module that they judge.
-spec fn face_limit(material: Material, stack: Stack, index: Int, face: Int, load: Load) -> Limit {
-  laminate = Laminate(material, stack)
-  stress = laminate.stress(laminate.group(stack.plies[index]), load)
-  height = (F64(stack.plies.size) / 2.0 - F64(face)) * material.thickness_mm
-  strength.limit(material, stress.cooling, stress.loading(height))
-}
-
-// In every load case, both faces of the ply carry this many times the load, and the cooling stress.
-spec fn carries(job: Job, stack: Stack, index: Int, factor: F64) -> Bool {
-  every case in job.cases {
-    factor <= face_limit(job.material, stack, index, index, case.load).load_factor
-      and factor <= face_limit(job.material, stack, index, index + 1, case.load).load_factor
-  }
-}
-
-pub spec fn survives(job: Job, stack: Stack) -> Bool {
-  every index in 0..stack.plies.size { carries(job, stack, index, 1.0) }
-}
-
-pub spec fn pushes_or_shears(load: Load) -> Bool {
-  load.forces.x < 0.0 or load.forces.y < 0.0 or load.forces.xy != 0.0
-}
-
-spec fn plate_of(job: Job, stack: Stack, panel: Panel) -> Plate {
-  Plate(panel, Laminate(job.material, stack).bending)
-}
-
-// In every case that can buckle the panel, the stack can be judged, and carries this many times the
-// load.
-pub spec fn stays_flat(job: Job, stack: Stack, factor: F64) -> Bool {
-  panel = job.panel else return true
-  plate = plate_of(job, stack, panel)
-  every case in job.cases {
-    if pushes_or_shears(case.load) {
-      plate.twist <= 0.2 and factor <= plate.load_factor(case.load.forces)
-    }
-  }
-}
-
-// Every Stack is symmetric and balanced too.
-pub spec fn passes(job: Job, stack: Stack) -> Bool {
-  obeys(stack.plies, job.rules) and survives(job, stack) and stays_flat(job, stack, 1.0)
 }
 
 // The ply carries what its verdict says, and in the case that the verdict names, one of its faces
@@ -314,21 +269,4 @@ pub fn cooling_share(job: Job, stack: Stack) -> F64 {
   }
 
   most
-}
-
-pub proof fn any_order_survives(job: Job, stack: Stack, reordered: Stack) {
-  require not job.has_bending(), has_same_plies(reordered, stack), survives(job, stack)
-  claim survives(job, reordered)
-
-  prove every index, angle in reordered.plies { carries(job, reordered, index, 1.0) } by {
-    twin = stack.plies.find(angle) else 0
-    prove stack.plies[twin] == angle and carries(job, stack, twin, 1.0)
-    prove every case in job.cases {
-      1.0 <= face_limit(job.material, reordered, index, index, case.load).load_factor
-        and 1.0 <= face_limit(job.material, reordered, index, index + 1, case.load).load_factor
-    } by {
-      laminates.order_only_affects_bending(job.material, reordered, stack, angle, case.load)
-      prove 1.0 <= face_limit(job.material, stack, twin, twin, case.load).load_factor
-    }
-  }
 }

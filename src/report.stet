@@ -3,10 +3,11 @@ import printf
 import unicode
 import ./angles
 import ./buckling { min_slenderness }
-import ./designs { Design, Onset, Verdict, cooling_share, fails_first, is_true_to, judge, passes }
+import ./designs { Design, Onset, Verdict, cooling_share, fails_first, is_true_to, judge }
 import ./jobs { Job, names_tell_cases_apart }
 import ./laminates { Laminate }
 import ./outer_plies
+import ./passing { passes, pushes_or_shears, stays_flat }
 import ./stacks { Rules, Stack }
 
 // Plies whose load factors differ by less than this share fail together.
@@ -161,13 +162,13 @@ fn first_buckling(job: Job, design: Design) -> Text {
 
 // The caller has to prove that this is so.
 fn all_clear(job: Job) -> Text {
-  proved require every case in job.cases { not designs.pushes_or_shears(case.load) }
+  proved require every case in job.cases { not pushes_or_shears(case.load) }
 
   "No load case can buckle the panel."
 }
 
 fn describe_onset(job: Job, stack: Stack, onset: Onset) -> Text {
-  proved require onset.load_factor >= 1.0 and designs.stays_flat(job, stack, onset.load_factor)
+  proved require onset.load_factor >= 1.0 and stays_flat(job, stack, onset.load_factor)
 
   "Buckles in {quoted_case(job, onset.case)}, with a margin of {margin(onset.load_factor)}"
 }

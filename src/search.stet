@@ -6,11 +6,12 @@ import ./angles { Angle, is_slanted, opposite }
 import ./annealing
 import ./candidates { Candidate, is_strong_enough, keep_stronger, possible_middles }
 import ./case_order { CaseOrder }
-import ./designs { Design, approve, is_true_to, passes }
+import ./designs { Design, approve, is_true_to }
 import ./jobs { Job }
 import ./mixes { Share, is_order_of, is_well_formed }
 import ./odometer { is_in_base, will_reach }
 import ./outer_plies
+import ./passing { passes }
 import ./stacks { Rules, Stack, has_same_plies, mirrored, obeys }
 
 // A thickness with more stacks to try than these is annealed. Each takes a fraction of a second.

@@ -136,7 +136,7 @@ proof fn arranged_order_passes(job: Job, stack: Stack, mix: [Share]) {
   if mixes.arrange(mix, stack.middle(), job.rules.max_run) is some(half) {
     orders_have_same_plies(stack, half, mix)
     if Stack.mirror(half, stack.middle(), job.rules) is some(reordered) {
-      designs.any_order_survives(job, stack, reordered)
+      passing.any_order_survives(job, stack, reordered)
     }
   }
 }
