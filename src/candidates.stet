@@ -2,10 +2,11 @@
 import ./angles { Angle, is_slanted }
 import ./buckling { max_twist }
 import ./case_order { CaseOrder }
-import ./designs { Onset, first_buckle, first_crack }
+import ./designs
 import ./jobs { Job }
 import ./laminates { Laminate }
 import ./passing { passes }
+import ./screening { WorstCase, worst_for_panel, worst_for_plies }
 import ./stacks { Stack, mirrored }
 
 // If the panel can buckle, load factors that differ by at most this share are tied.
@@ -50,15 +51,15 @@ pub fn Candidate.of(
 
   spec judged = stack
   var candidate = Candidate { stack, load_factor: F64.infinity() }
-  var crack = Onset { load_factor: F64.infinity(), case: order.cases[0] }, buckle = crack
+  var crack = WorstCase { load_factor: F64.infinity(), case: order.cases[0] }, buckle = crack
   for batch in order.cases.chunks(batch_size) {
     invariant if passes(job, judged) {
       crack.load_factor >= 1.0 and buckle.load_factor >= 1.0 and candidate.load_factor >= 1.0
     }
 
-    crack = crack.sooner(first_crack(job, laminate, candidate.stack, batch))
+    crack = crack.or_worse(worst_for_plies(job, laminate, candidate.stack, batch))
     if plate is some(bent) {
-      buckle = buckle.sooner(first_buckle(job, bent, batch))
+      buckle = buckle.or_worse(worst_for_panel(job, bent, batch))
       candidate.other_factor = max(crack.load_factor, buckle.load_factor)
     }
 

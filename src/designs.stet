@@ -1,22 +1,22 @@
-// Judges a stack against a job. Only `approve` can make a Design, and only a Design is proposed.
+// Judges a stack against a job, at every face of every ply and in every load case. Only `approve`
+// can make a Design, and only a Design is proposed.
 import ./buckling { Plate, can_buckle, max_twist }
 import ./jobs { Job }
 import ./laminates { Laminate, Load, face_height }
 import ./materials { Material }
-import ./passing { carries, face_limit, passes, plate_of, pushes_or_shears, survives }
+import ./passing { carries, face_limit, passes, plate_of, pushes_or_shears }
 import ./stacks { Stack }
 import ./strength { Limit, rounding_error }
 
 // A ply's limit in the load case that's worst for it.
 pub data Verdict { limit: Limit, case: Size }
 
-// The stack buckles or cracks at this many times the load of this case, and no sooner in the others
-// that were checked.
-pub data Onset { load_factor: F64, case: Size }
+// The panel buckles at this many times the load of this case, and no sooner in any other.
+pub data Buckling { load_factor: F64, case: Size }
 
 // A stack is exempt if the job has no panel, or no case that can buckle it. One that twists too
 // much can't be judged.
-pub type Stability = exempt | twists | buckles(Onset)
+pub type Stability = exempt | twists | buckles(Buckling)
 
 // There's one verdict for each ply.
 pub type Design {
@@ -48,24 +48,24 @@ pub spec fn describes(stability: Stability, job: Job, stack: Stack) -> Bool {
   match stability {
     :exempt => every case in job.cases { not pushes_or_shears(case.load) }
     :twists => not (plate.twist <= 0.2) and any case in job.cases { pushes_or_shears(case.load) }
-    :buckles(onset) => plate.twist <= 0.2 and is_first_onset(onset, job, plate)
+    :buckles(buckle) => plate.twist <= 0.2 and is_least_buckling(buckle, job, plate)
   }
 }
 
-spec fn is_first_onset(onset: Onset, job: Job, plate: Plate) -> Bool {
-  is_reached(onset, job, plate) and every case in job.cases {
-    if pushes_or_shears(case.load) { onset.load_factor <= plate.load_factor(case.load.forces) }
+spec fn is_least_buckling(buckle: Buckling, job: Job, plate: Plate) -> Bool {
+  is_reached(buckle, job, plate) and every case in job.cases {
+    if pushes_or_shears(case.load) { buckle.load_factor <= plate.load_factor(case.load.forces) }
   }
 }
 
 // Some case buckles the plate at just this factor. So does the one that's named, apart from
 // rounding.
-spec fn is_reached(onset: Onset, job: Job, plate: Plate) -> Bool {
-  named = job.cases.get(onset.case) else return false
+spec fn is_reached(buckle: Buckling, job: Job, plate: Plate) -> Bool {
+  named = job.cases.get(buckle.case) else return false
   pushes_or_shears(named.load)
-    and plate.load_factor(named.load.forces) <= onset.load_factor * (1.0 + 1e-13)
+    and plate.load_factor(named.load.forces) <= buckle.load_factor * (1.0 + 1e-13)
     and any case in job.cases {
-      pushes_or_shears(case.load) and onset.load_factor == plate.load_factor(case.load.forces)
+      pushes_or_shears(case.load) and buckle.load_factor == plate.load_factor(case.load.forces)
     }
 }
 
@@ -98,7 +98,7 @@ fn Stability.is_enough(self) -> Bool {
   match self {
     :exempt => true
     :twists => false
-    :buckles(onset) => onset.load_factor >= 1.0
+    :buckles(buckle) => buckle.load_factor >= 1.0
   }
 }
 
@@ -107,7 +107,7 @@ pub fn judge_stability(job: Job, laminate: Laminate, stack: Stack) -> Stability 
   claim describes(result, job, stack)
 
   plate = plate_to_judge(job, laminate) else return :exempt
-  if plate.twist <= max_twist { :buckles(first_onset(job, plate)) } else { :twists }
+  if plate.twist <= max_twist { :buckles(least_buckling(job, plate)) } else { :twists }
 }
 
 // Returns none if the job has no panel, or no case that can buckle it.
@@ -116,9 +116,9 @@ pub fn plate_to_judge(job: Job, laminate: Laminate) -> Plate? {
   Plate(try job.panel, laminate.bending)
 }
 
-fn first_onset(job: Job, plate: Plate) -> Onset {
+fn least_buckling(job: Job, plate: Plate) -> Buckling {
   proved require job.can_buckle()
-  claim is_first_onset(result, job, plate)
+  claim is_least_buckling(result, job, plate)
 
   // This goes backward, so that it ends on the first of the cases that tie, apart from rounding.
   var least = F64.infinity(), first = 0
@@ -129,7 +129,7 @@ fn first_onset(job: Job, plate: Plate) -> Onset {
     }
 
     invariant if job.cases[index..].any(later => can_buckle(later.load.forces)) {
-      is_reached(Onset { load_factor: least, case: first }, job, plate)
+      is_reached(Buckling { load_factor: least, case: first }, job, plate)
     } else {
       least == F64.infinity()
     }
@@ -141,7 +141,7 @@ fn first_onset(job: Job, plate: Plate) -> Onset {
     if load_factor <= least * (1.0 + rounding_error) { first = index }
   }
 
-  Onset { load_factor: least, case: first }
+  Buckling { load_factor: least, case: first }
 }
 
 // Returns each ply's verdict, from the top down.
@@ -204,58 +204,6 @@ fn weaker(a: Limit, b: Limit) -> Limit {
   }
 
   if b.load_factor < a.load_factor { b } else { a }
-}
-
-// Returns the least load factor of any ply in these cases, much sooner than `judge` does, for
-// ranking stacks. Of all the plies at one angle, the first to fail is the top one or the bottom
-// one.
-pub fn first_crack(job: Job, laminate: Laminate, stack: Stack, cases: [Size]) -> Onset {
-  proved require identical(laminate, Laminate(job.material, stack))
-  claim if survives(job, stack) { result.load_factor >= 1.0 }
-
-  var least = Onset { load_factor: F64.infinity(), case: cases[0] }
-  for group in laminate.groups() {
-    invariant if survives(job, stack) { least.load_factor >= 1.0 }
-
-    first = stack.plies.find(group.angle) else panic("a group has plies")
-    last = stack.plies.size - 1 - first
-    prove identical(laminate.group(group.angle), group)
-
-    top = face_height(first, stack.plies.size, job.material.thickness_mm)
-    bottom = face_height(last + 1, stack.plies.size, job.material.thickness_mm)
-    for case in cases {
-      stress = laminate.stress(group, job.cases[case].load)
-      upper = strength.limit(job.material, stress.cooling, stress.loading(top))
-      least = least.sooner(Onset { load_factor: upper.load_factor, case })
-      if stress.per_height is none { continue }
-
-      lower = strength.limit(job.material, stress.cooling, stress.loading(bottom))
-      least = least.sooner(Onset { load_factor: lower.load_factor, case })
-    }
-  }
-
-  least
-}
-
-// Returns the least buckling factor in these cases, for ranking stacks.
-pub fn first_buckle(job: Job, plate: Plate, cases: [Size]) -> Onset {
-  claim result.load_factor >= 1.0 or any case in job.cases {
-    pushes_or_shears(case.load) and plate.load_factor(case.load.forces) < 1.0
-  }
-
-  var least = Onset { load_factor: F64.infinity(), case: cases[0] }
-  for case in cases {
-    forces = job.cases[case].load.forces
-    if can_buckle(forces) {
-      least = least.sooner(Onset { load_factor: plate.load_factor(forces), case })
-    }
-  }
-
-  least
-}
-
-pub fn Onset.sooner(self, other: Onset) -> Onset {
-  if other.load_factor < @load_factor { other } else { self }
 }
 
 // Returns the most of any ply's strength that's used with no load, at any case's temperature.

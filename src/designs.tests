@@ -2,6 +2,7 @@ import ./case_order { CaseOrder }
 import ./matrices { Vector }
 import ./model
 import ./samples { Directions, Drawn, DrawnPly, drawn_stack, job_of, pull, stack_of, with_panel }
+import ./screening
 
 test "two plies carry just what their fibers can" {
   expect approve(job_of([0], 2, [pull(374.9)]), stack_of([0])) is not none
@@ -25,7 +26,12 @@ test "a positive moment stretches the top ply and crushes the bottom one" {
 }
 
 fn ply_factor(job: Job, stack: Stack) -> F64 {
-  first_crack(job, Laminate(job.material, stack), stack, CaseOrder(job).cases).load_factor
+  screening.worst_for_plies(
+    job,
+    Laminate(job.material, stack),
+    stack,
+    CaseOrder(job).cases,
+  ).load_factor
 }
 
 test "every ply's load factor, worst case and manner of failure match the model's" (
@@ -116,10 +122,10 @@ test "of the cases that tie to buckle the panel, the first is named" {
   (along, across) = (pull(-size), Load { ..pull(0.0), forces: Vector { y: -size } })
   (first, second) = each((along, across), (across, along))
   job = with_panel(job_of([45, -45], 4, [pull(9.0), first, second]), 90.0, 90.0)
-  expect stability_of(job, stack_of([45, -45, -45, 45])) is :buckles(onset) and onset.case == 1
+  expect stability_of(job, stack_of([45, -45, -45, 45])) is :buckles(buckle) and buckle.case == 1
 }
 
 test "a later case that buckles the panel a trace sooner is named" {
   job = with_panel(job_of([0], 4, [pull(-1.0), pull(-1.0 - 1e-12), pull(-0.5)]), 90.0, 90.0)
-  expect stability_of(job, stack_of([0])) is :buckles(onset) and onset.case == 1
+  expect stability_of(job, stack_of([0])) is :buckles(buckle) and buckle.case == 1
 }

@@ -3,7 +3,7 @@ import printf
 import unicode
 import ./angles
 import ./buckling { min_slenderness }
-import ./designs { Design, Onset, Verdict, cooling_share, fails_first, is_true_to, judge }
+import ./designs { Design, Buckling, Verdict, cooling_share, fails_first, is_true_to, judge }
 import ./jobs { Job, names_tell_cases_apart }
 import ./laminates { Laminate }
 import ./outer_plies
@@ -30,7 +30,7 @@ pub fn describe_design(job: Job, design: Design, ruled_out: Int) -> Text {
     "",
   ]
 
-  if job.panel is not none { lines.push(first_buckling(job, design)) }
+  if job.panel is not none { lines.push(buckling_line(job, design)) }
   if design.stability is :buckles(_) and job.panel is some(panel) and panel.is_thick(thickness_mm) {
     lines.push(
       "The panel's shorter side is under {min_slenderness} times its thickness, so it may buckle sooner."
@@ -38,7 +38,7 @@ pub fn describe_design(job: Job, design: Design, ruled_out: Int) -> Text {
   }
 
   lines.append([
-    first_failure(job, design),
+    first_failure_line(job, design),
     "Cooling alone uses up to {cooling_percent}% of a ply's strength.",
     "",
     ply_table(job, design),
@@ -81,8 +81,8 @@ fn why_closest_fails(job: Job, stack: Stack) -> Text {
   index = weakest_ply(verdicts)
   cracking = verdicts[index].limit.load_factor
   opening = "The closest has {count_plies(stack.plies.size)}"
-  if stability is :buckles(onset) and onset.load_factor < cracking {
-    return "{opening}, and buckles at {share_of_load(onset.load_factor)} in {quoted_case(job, onset.case)}."
+  if stability is :buckles(buckle) and buckle.load_factor < cracking {
+    return "{opening}, and buckles at {share_of_load(buckle.load_factor)} in {quoted_case(job, buckle.case)}."
   }
 
   failure = describe_failure(job, stack, index, verdicts[index])
@@ -151,13 +151,13 @@ fn weakest_ply(verdicts: [Verdict]) -> Size {
   verdicts.find_min_by(verdict => verdict.limit.load_factor) else panic("a stack has plies")
 }
 
-fn first_buckling(job: Job, design: Design) -> Text {
+fn buckling_line(job: Job, design: Design) -> Text {
   proved require job.panel is not none and passes(job, design.stack) and is_true_to(design, job)
 
-  :buckles(onset) = design.stability else return all_clear(job)
-  is_first = design.verdicts.all(verdict => onset.load_factor < verdict.limit.load_factor)
+  :buckles(buckle) = design.stability else return all_clear(job)
+  is_first = design.verdicts.all(verdict => buckle.load_factor < verdict.limit.load_factor)
   warning = if is_first { ", before any ply fails" } else { "" }
-  "{describe_onset(job, design.stack, onset)}{warning}."
+  "{describe_buckling(job, design.stack, buckle)}{warning}."
 }
 
 // The caller has to prove that this is so.
@@ -167,13 +167,13 @@ fn all_clear(job: Job) -> Text {
   "No load case can buckle the panel."
 }
 
-fn describe_onset(job: Job, stack: Stack, onset: Onset) -> Text {
-  proved require onset.load_factor >= 1.0 and stays_flat(job, stack, onset.load_factor)
+fn describe_buckling(job: Job, stack: Stack, buckle: Buckling) -> Text {
+  proved require buckle.load_factor >= 1.0 and stays_flat(job, stack, buckle.load_factor)
 
-  "Buckles in {quoted_case(job, onset.case)}, with a margin of {margin(onset.load_factor)}"
+  "Buckles in {quoted_case(job, buckle.case)}, with a margin of {margin(buckle.load_factor)}"
 }
 
-fn first_failure(job: Job, design: Design) -> Text {
+fn first_failure_line(job: Job, design: Design) -> Text {
   proved require is_true_to(design, job)
 
   index = weakest_ply(design.verdicts)

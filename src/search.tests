@@ -109,10 +109,10 @@ test "in a full solution of its plate, a proposed panel has all of its buckling 
   plain = Job { ..drawn.job(), panel: panel.panel() }
   job = if outer is some(choices) { samples.with_drawn_outer(plain, choices) } else { plain }
   :passing(design) = choose(job, 2 * job.rules.outer.size + 11).finding else return
-  :buckles(onset) = design.stability else return
+  :buckles(buckle) = design.stability else return
   d = model.bending_stiffness(job.material, design.stack.plies)
   for case in job.cases {
-    expect ritz.stays_flat(d, panel.panel(), case.load.forces.scaled(onset.load_factor * 0.999))
+    expect ritz.stays_flat(d, panel.panel(), case.load.forces.scaled(buckle.load_factor * 0.999))
   }
 }
 
