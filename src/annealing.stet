@@ -3,11 +3,9 @@
 // the core, which is the part of a half that's inside the outer plies.
 import random { Rng }
 import ./angles { Angle, is_slanted, opposite }
-import ./buckling { Plate }
 import ./candidates { Candidate, keep_stronger, possible_middles }
 import ./case_order { CaseOrder }
 import ./jobs { Job }
-import ./laminates { Laminate }
 import ./mixes { Share }
 import ./outer_plies
 
@@ -49,7 +47,7 @@ pub fn best_found(job: Job, ply_count: Int, thinner: [Candidate]) -> Candidate? 
 // The thicker a stack is, the less one misplaced ply costs it.
 fn is_hopeless(found: Candidate, rounds_done: Int) -> Bool {
   possible_gain = min(0.6, 12.0 / F64(found.stack.plies.size)) / F64(rounds_done).sqrt()
-  found.load_factor < 1.0 - possible_gain
+  found.score.load_factor < 1.0 - possible_gain
 }
 
 // Returns the strongest of some stacks that are made by adding random plies to thinner ones.
@@ -152,7 +150,7 @@ fn anneal(
 
     // At first it may lose up to three plies' worth of strength in a step, and by the end nothing.
     tolerance = 3.0 * rng.float() * (1.0 - F64(step) / F64(steps)) / F64(ply_count)
-    if next.load_factor < current.load_factor * (1.0 - tolerance) { continue }
+    if next.score.load_factor < current.score.load_factor * (1.0 - tolerance) { continue }
     if twists_further(job, next, current) { continue }
     current = next
   }
@@ -163,13 +161,8 @@ fn anneal(
 // Outer plies that lean one way can make nearly every stack twist too much. Those all carry
 // nothing, so only their twist shows the way to the few that don't.
 fn twists_further(job: Job, next: Candidate, current: Candidate) -> Bool {
-  if job.rules.outer.is_empty() or not next.twists_too_much { return false }
-  twist(job, next) > twist(job, current)
-}
-
-fn twist(job: Job, candidate: Candidate) -> F64 {
-  panel = job.panel else panic("twist only counts if there's a panel")
-  Plate(panel, Laminate(job.material, candidate.stack).bending).twist
+  if job.rules.outer.is_empty() or not next.score.twists_too_much() { return false }
+  next.score.twist > current.score.twist
 }
 
 type Move = swap | shift | flip | replace_ply | replace_family

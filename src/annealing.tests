@@ -87,7 +87,7 @@ test "annealing finds as strong a stack as trying every order does" {
   job = job_of([0, 45, -45, 90], each(1, 3), [case.load(20.0, 5.0)])
   best = best_of_every_order(job, 15) else panic("the rules allow a stack")
   found = best_found(job, 15, []) else panic("annealing found no stack")
-  expect model.agree(found.load_factor, best.load_factor)
+  expect model.agree(found.score.load_factor, best.score.load_factor)
 }
 
 const mostly_pushed = Drawn { forces: [-9, 2, 3], moments: [4, 0, 0], chill: 5 }
@@ -119,7 +119,7 @@ test "at a hopeless thickness with a max_run of 1, annealing comes within 1% of 
   job = with_panel(job_of([0, 45, -45, 90], 1, [case.load(20.0, 5.0)]), 1.4 * span, span)
   best = best_of_every_order(job, 15) else panic("the rules allow a stack")
   found = best_found(job, 15, []) else panic("annealing found no stack")
-  expect best.load_factor < 0.5 and found.load_factor >= 0.99 * best.load_factor
+  expect best.score.load_factor < 0.5 and found.score.load_factor >= 0.99 * best.score.load_factor
 }
 
 test "with outer plies, annealing finds as good a stack as trying every order does" {

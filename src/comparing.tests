@@ -8,7 +8,7 @@ import ./model
 pub fn expect_as_good(job: Job, found: Candidate, best: [Angle]) {
   expect not model.twists_too_much(job, found.stack.plies)
   for rank in [model.rank(job, found.stack.plies), model.rank(job, best)] {
-    expect model.agree(found.load_factor, rank.lesser)
-    expect model.agree(found.other_factor else F64.infinity(), rank.other)
+    expect model.agree(found.score.load_factor, rank.lesser)
+    expect model.agree(found.score.other_factor else F64.infinity(), rank.other)
   }
 }

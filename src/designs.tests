@@ -25,13 +25,10 @@ test "a positive moment stretches the top ply and crushes the bottom one" {
     == [(:fiber_tension, 1), (:fiber_compression, 1)]
 }
 
+// This is the factor that the search's shortcuts give.
 fn ply_factor(job: Job, stack: Stack) -> F64 {
-  screening.worst_for_plies(
-    job,
-    Laminate(job.material, stack),
-    stack,
-    CaseOrder(job).cases,
-  ).load_factor
+  var order = CaseOrder(job)
+  screening.score(job, stack, none, edit order).load_factor
 }
 
 test "every ply's load factor, worst case and manner of failure match the model's" (

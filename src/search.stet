@@ -52,7 +52,7 @@ pub fn choose(job: Job, max_plies: Int) -> Outcome {
 
     method = method_for(job, ply_count)
     best = best_stack(job, ply_count, method, recent)
-    if best is some(found) and found.load_factor >= 1.0 {
+    if best is some(found) and found.score.load_factor >= 1.0 {
       // Ranking skips the inner faces, and rounding can make one of those fail by a last digit.
       // Then this thickness is neither proposed nor ruled out.
       if approve(job, found.stack) is some(design) {
@@ -66,8 +66,8 @@ pub fn choose(job: Job, max_plies: Int) -> Outcome {
       recent = recent.last_items(recent_kept - 1) + [found]
 
       // Only cooling or twist makes a stack carry nothing. If the best one does, they all do.
-      if not found.twists_too_much { thickest_judged = ply_count }
-      if found.load_factor > 0.0 { thickest_intact = ply_count }
+      if not found.score.twists_too_much() { thickest_judged = ply_count }
+      if found.score.load_factor > 0.0 { thickest_intact = ply_count }
     }
 
     keep_stronger(edit closest, best)

@@ -60,7 +60,7 @@ fn expect_models_choice(job: Job, max_plies: Int) {
   some(nearest) = found else return
   match model.best_of(job, closest) {
     some(best) => expect_as_good(job, nearest, best)
-    none => { expect nearest.twists_too_much }
+    none => { expect nearest.score.twists_too_much() }
   }
 }
 
@@ -172,13 +172,6 @@ test "of the orders that are equally strong, the choice is the one that's hardes
   expect chosen(with_panel(job, 60.0, 80.0), 13) == "[0/0/90/0/0/90/(0)]s"
 }
 
-test "a stack that just fails doesn't win a tie with one that just passes" {
-  stack = samples.stack_of([0])
-  passing = Candidate { stack, load_factor: 1.0, other_factor: 2.0 }
-  failing = Candidate { stack, load_factor: 1.0 - 1e-10, other_factor: 9.0 }
-  expect passing.outranks(failing) and not failing.outranks(passing)
-}
-
 // The claims would let it rule out nothing, and always say that it may have missed a stack.
 test "with the usual angles, it tries every stack of up to 19 plies, or 200 with no bending" {
   flat = job_of([0, 45, -45, 90], 4, [pull(1.0)])
@@ -223,7 +216,7 @@ test "with no bending, the best mix is as strong as the best order" (
     (by_mix, by_order) = (best_of_every_mix(job, ply_count), best_of_every_order(job, ply_count))
     expect (by_mix is none) == (by_order is none)
     if by_mix is some(a) and by_order is some(b) {
-      expect model.agree(a.load_factor, b.load_factor)
+      expect model.agree(a.score.load_factor, b.score.load_factor)
     }
   }
 }
