@@ -8,6 +8,7 @@ import ./case_order { CaseOrder }
 import ./jobs { Job }
 import ./mixes { Share }
 import ./outer_plies
+import ./scores { Score }
 
 // The effort was tuned by comparing the results with those of trying every stack.
 const max_rounds = 32
@@ -15,21 +16,21 @@ const starts_per_round = 100
 const base_steps = 1000
 const steps_per_ply = 20
 
+// These guess the most that more rounds could add to a load factor after the first. It's this many
+// plies' worth of strength, since the thicker a stack is, the less one misplaced ply costs it. In a
+// thin stack that would be nearly the whole load, so it's capped at this share.
+const max_gain_in_plies = 12.0
+const max_gain = 0.6
+
 // `thinner` has the best stacks of the last few thicknesses, so that the work on them isn't lost.
 pub fn best_found(job: Job, ply_count: Int, thinner: [Candidate]) -> Candidate? {
-  var rng = random.new(u64(ply_count)), best: Candidate? = none, order = CaseOrder(job)
-  families = mixes.families(job.rules.angles).sorted()
+  var annealer = Annealer(job, ply_count), best: Candidate? = none
   for round in 1..=max_rounds {
     // A thickened stack usually beats a random one, so every other round starts afresh.
-    var start = best_random_mix(job, families, ply_count, edit order, edit rng)
-    if round % 2 == 1 {
-      keep_stronger(
-        edit start,
-        best_thickened(job, families, ply_count, thinner, edit order, edit rng),
-      )
-    }
+    var start = annealer.best_random_mix()
+    if round % 2 == 1 { keep_stronger(edit start, annealer.best_thickened(thinner)) }
 
-    keep_stronger(edit best, anneal(job, families, start else continue, edit order, edit rng))
+    keep_stronger(edit best, annealer.anneal(start else continue))
     if best is some(found) and is_hopeless(found, round) { break }
   }
 
@@ -37,63 +38,74 @@ pub fn best_found(job: Job, ply_count: Int, thinner: [Candidate]) -> Candidate? 
   // bend better. No small change leads there.
   if job.can_buckle() and best is some(found) {
     turned = job.rules.outer + found.stack.half()[job.rules.outer.size..].map(opposite)
-    keep_stronger(edit best, Candidate.of(job, turned, found.stack.middle(), best, edit order))
+    annealer.challenge(edit best, turned, found.stack.middle())
   }
 
   best
 }
 
 // Each round gains less than the last, so the effort goes to the thicknesses that nearly pass.
-// The thicker a stack is, the less one misplaced ply costs it.
 fn is_hopeless(found: Candidate, rounds_done: Int) -> Bool {
-  possible_gain = min(0.6, 12.0 / F64(found.stack.plies.size)) / F64(rounds_done).sqrt()
-  found.score.load_factor < 1.0 - possible_gain
+  first_gain = min(max_gain, max_gain_in_plies / F64(found.stack.plies.size))
+  found.score.load_factor < 1.0 - first_gain / F64(rounds_done).sqrt()
+}
+
+// What all the rounds at one thickness share.
+type Annealer {
+  job: read Job,
+  ply_count: Int,
+  families: List<Angle>,
+  middles: List<Angle?>,
+  order: CaseOrder,
+  rng: Rng,
+}
+
+fn Annealer.new(job: Job, ply_count: Int) -> Annealer {
+  Annealer {
+    job,
+    ply_count,
+    families: mixes.families(job.rules.angles).sorted(),
+    middles: possible_middles(job.rules.angles, ply_count),
+    order: CaseOrder(job),
+    rng: random.new(u64(ply_count)),
+  }
+}
+
+// This stack becomes the best, if it obeys the rules and is stronger.
+fn Annealer.challenge(edit self, edit best: Candidate?, half: [Angle], middle: Angle?) {
+  keep_stronger(edit best, Candidate.of(@job, half, middle, best, edit @order))
 }
 
 // Returns the strongest of some stacks that are made by adding random plies to thinner ones.
-fn best_thickened(
-  job: Job,
-  families: [Angle],
-  ply_count: Int,
-  thinner: [Candidate],
-  edit order: CaseOrder,
-  edit rng: Rng,
-) -> Candidate? {
-  middles = possible_middles(job.rules.angles, ply_count)
+fn Annealer.best_thickened(edit self, thinner: [Candidate]) -> Candidate? {
   var best: Candidate? = none
   for _ in 0..starts_per_round {
-    base = try rng.choice(thinner)
+    base = try @rng.choice(thinner)
     var half = copy base.stack.half()
-    added = random_mix(families, ply_count / 2 - half.size, edit rng) else continue
+    added = random_mix(@families, @ply_count / 2 - half.size, edit @rng) else continue
     for share in added {
       for _ in 0..share.count {
-        half.insert(rng.between(job.rules.outer.size, half.size), share.angle)
+        half.insert(@rng.between(@job.rules.outer.size, half.size), share.angle)
       }
     }
 
-    keep_stronger(edit best, Candidate.of(job, half, try rng.choice(middles), best, edit order))
+    middle = try @rng.choice(@middles)
+    @challenge(edit best, half, middle)
   }
 
   best
 }
 
-fn best_random_mix(
-  job: Job,
-  families: [Angle],
-  ply_count: Int,
-  edit order: CaseOrder,
-  edit rng: Rng,
-) -> Candidate? {
-  middles = possible_middles(job.rules.angles, ply_count)
-  owed = outer_plies.owed(job.rules.outer)
-  free = try Size.of(ply_count / 2 - job.rules.outer.size - owed.size)
+fn Annealer.best_random_mix(edit self) -> Candidate? {
+  owed = outer_plies.owed(@job.rules.outer)
+  free = try Size.of(@ply_count / 2 - @job.rules.outer.size - owed.size)
   var best: Candidate? = none
   for _ in 0..starts_per_round {
-    middle = try rng.choice(middles)
-    var mix = random_mix(families, free, edit rng) else continue
+    middle = try @rng.choice(@middles)
+    var mix = random_mix(@families, free, edit @rng) else continue
     for angle in owed { add_ply(edit mix, angle) }
-    half = outer_plies.arrange(job.rules, mix, middle) else continue
-    keep_stronger(edit best, Candidate.of(job, half, middle, best, edit order))
+    half = outer_plies.arrange(@job.rules, mix, middle) else continue
+    @challenge(edit best, half, middle)
   }
 
   best
@@ -128,30 +140,27 @@ fn add_ply(edit mix: List<Share>, angle: Angle) {
   }
 }
 
-fn anneal(
-  job: Job,
-  families: [Angle],
-  start: Candidate,
-  edit order: CaseOrder,
-  edit rng: Rng,
-) -> Candidate {
-  ply_count = start.stack.plies.size
-  if ply_count / 2 == job.rules.outer.size { return start }  // There's no core to change.
+// Walks from `start` by small changes, and returns the best stack on the way, whose score is exact.
+//
+// Most steps lose to that one in their first batch of load cases, so the walk is steered by scores
+// that may be too high. That's what makes it quick with many cases, and it can cost a ply.
+fn Annealer.anneal(edit self, start: Candidate) -> Candidate {
+  outer_size = @job.rules.outer.size
+  if @ply_count / 2 == outer_size { return start }  // There's no core to change.
 
-  middles = possible_middles(job.rules.angles, ply_count)
-  steps = base_steps + steps_per_ply * ply_count
+  steps = base_steps + steps_per_ply * @ply_count
   var current = start, best = start
   for step in 0..steps {
     var half = copy current.stack.half(), middle = current.stack.middle()
-    change(edit half[job.rules.outer.size..], families, edit rng)
-    if rng.chance(0.1) { middle = middles[rng.below(middles.size)] }
-    next = Candidate.of(job, half, middle, best, edit order) else continue
+    change(edit half[outer_size..], @families, edit @rng)
+    if @rng.chance(0.1) { middle = @middles[@rng.below(@middles.size)] }
+    next = Candidate.of(@job, half, middle, best, edit @order) else continue
     if next.outranks(best) { best = next }
 
     // At first it may lose up to three plies' worth of strength in a step, and by the end nothing.
-    tolerance = 3.0 * rng.float() * (1.0 - F64(step) / F64(steps)) / F64(ply_count)
+    tolerance = 3.0 * @rng.float() * (1.0 - F64(step) / F64(steps)) / F64(@ply_count)
     if next.score.load_factor < current.score.load_factor * (1.0 - tolerance) { continue }
-    if twists_further(job, next, current) { continue }
+    if outer_size > 0 and twists_further(next.score, current.score) { continue }
     current = next
   }
 
@@ -160,9 +169,8 @@ fn anneal(
 
 // Outer plies that lean one way can make nearly every stack twist too much. Those all carry
 // nothing, so only their twist shows the way to the few that don't.
-fn twists_further(job: Job, next: Candidate, current: Candidate) -> Bool {
-  if job.rules.outer.is_empty() or not next.score.twists_too_much() { return false }
-  next.score.twist > current.score.twist
+fn twists_further(next: Score, current: Score) -> Bool {
+  next.twists_too_much() and next.twist > current.twist
 }
 
 type Move = swap | shift | flip | replace_ply | replace_family

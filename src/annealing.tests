@@ -36,17 +36,15 @@ test "a thinner stack is thickened to just the size that's asked for" {
   job = job_of([0, 45, -45, 90], 4, [pull(100.0)])
   thinner = candidate_of(job, [45, -45, 0], each(none, 90))
   ply_count = each(8..=11)
-  var rng = random.new(1), order = CaseOrder(job)
-  thickened = best_thickened(job, [0, 45, 90], ply_count, [thinner], edit order, edit rng)
-  expect thickened?.stack.plies.size == ply_count
+  var annealer = Annealer(job, ply_count)
+  expect annealer.best_thickened([thinner])?.stack.plies.size == ply_count
 }
 
 test "a thinner stack is thickened inside its outer plies" {
   job = with_outer(job_of([0, 45, -45, 90], 4, [pull(100.0)]), [90, 45])
   thinner = candidate_of(job, [90, 45, -45], none)
-  var rng = random.new(1), order = CaseOrder(job)
-  expect best_thickened(job, [0, 45, 90], 12, [thinner], edit order, edit rng)?.stack.plies.size
-    == 12
+  var annealer = Annealer(job, 12)
+  expect annealer.best_thickened([thinner])?.stack.plies.size == 12
 }
 
 // If it found none, the report would say that none can be built.
