@@ -6,7 +6,7 @@ import ./buckling { min_slenderness }
 import ./designs { Design, Buckling, Verdict, cooling_share, fails_first, is_true_to, judge }
 import ./jobs { Job, names_tell_cases_apart }
 import ./laminates { Laminate }
-import ./outer_plies
+import ./obstacles
 import ./passing { passes, pushes_or_shears, stays_flat }
 import ./stacks { Rules, Stack }
 
@@ -95,37 +95,26 @@ fn why_closest_fails(job: Job, stack: Stack) -> Text {
 
 fn share_of_load(load_factor: F64) -> Text { "{(load_factor * 100.0).floor()}% of its load" }
 
-// Slanted plies come in fours. Then the middle two are a run, which a max_run of 1 never allows.
 fn why_none_can_be_built(rules: Rules, max_plies: Int) -> Text {
-  if not rules.outer.is_empty() { return why_none_has_outer_plies(rules, max_plies) }
+  has_outer = not rules.outer.is_empty()
+  blamed = obstacles.up_to(rules, max_plies).first_where(obstacle => obstacle.forbids(max_plies))
+  match blamed {
+    :outer_plies_alone(needed) => "The outer plies alone come to {count_plies(needed)}."
+    :stray_angle(stray) => {
+      "The outer plies include {angles.text(stray)}°, which isn't one of the permitted angles."
+    }
+    :long_run if has_outer =>
+      "None can be built from these angles and outer plies with this max_run."
+    :long_run => "None can be built from these angles with this max_run."
+    :balancing(needed) =>
+      "A balanced stack with these outer plies needs at least {count_plies(needed)}."
+    :slanted_in_fours if not has_outer => "These angles need at least 4 plies."
 
-  if rules.angles.all(angles.is_slanted) and rules.max_run >= 2 and max_plies < 4 {
-    "These angles need at least 4 plies."
-  } else {
-    "None can be built from these angles with this max_run."
-  }
-}
-
-fn why_none_has_outer_plies(rules: Rules, max_plies: Int) -> Text {
-  alone = 2 * rules.outer.size
-  if max_plies < alone { return "The outer plies alone come to {count_plies(alone)}." }
-
-  if rules.outer.first_where(ply => not rules.angles.has(ply)) is some(stray) {
-    return "The outer plies include {angles.text(stray)}°, which isn't one of the permitted angles."
-  }
-
-  // Otherwise enough plies can always balance the outer ones, and break up every run.
-  if not stacks.runs_fit(rules.outer, rules.max_run)
-      or (rules.angles.size == 1 and alone > rules.max_run)
-      or (rules.angles.all(angles.is_slanted) and rules.max_run == 1) {
-    return "None can be built from these angles and outer plies with this max_run."
-  }
-
-  balanced = alone + 2 * outer_plies.owed(rules.outer).size
-  if max_plies < balanced {
-    "A balanced stack with these outer plies needs at least {count_plies(balanced)}."
-  } else {
-    "With this max_run, these outer plies need more than {count_plies(max_plies)}."
+    // There was room for the thinnest balanced stack, so its runs were too long. That only happens
+    // around outer plies.
+    :slanted_in_fours | :middle_pair | :one_angle(_) | none => {
+      "With this max_run, these outer plies need more than {count_plies(max_plies)}."
+    }
   }
 }
 

@@ -2,15 +2,15 @@
 // thickness that passes is the lightest.
 part proofs/search
 
-import ./angles { Angle, is_slanted, opposite }
+import ./angles { Angle, opposite }
 import ./annealing
 import ./candidates { Candidate, is_strong_enough, keep_stronger, possible_middles }
 import ./case_order { CaseOrder }
 import ./designs { Design, approve, is_true_to }
 import ./jobs { Job }
 import ./mixes { Share, is_order_of, is_well_formed }
+import ./obstacles { Obstacle }
 import ./odometer { is_in_base, will_reach }
-import ./outer_plies
 import ./passing { passes }
 import ./stacks { Rules, Stack, has_same_plies, mirrored, obeys }
 
@@ -44,13 +44,14 @@ pub fn choose(job: Job, max_plies: Int) -> Outcome {
     stack.plies.size > result.ruled_out or not passes(job, stack)
   }
 
+  in_the_way = obstacles.up_to(job.rules, max_plies)
   var closest: Candidate? = none, recent = List<Candidate>(), ruled_out = 0
   var thickest_judged = 0, thickest_intact = 0
   for ply_count in 1..=max_plies {
     // A thickness is only ruled out if all the thinner ones were.
     invariant every stack: Stack { stack.plies.size > ruled_out or not passes(job, stack) }
 
-    method = method_for(job, ply_count)
+    method = method_for(job, ply_count, in_the_way)
     best = best_stack(job, ply_count, method, recent)
     if best is some(found) and found.score.load_factor >= 1.0 {
       // Ranking skips the inner faces, and rounding can make one of those fail by a last digit.
@@ -80,11 +81,13 @@ pub fn choose(job: Job, max_plies: Int) -> Outcome {
 
 type Method = nothing_to_try | every_order | every_mix | annealing
 
-fn method_for(job: Job, ply_count: Int) -> Method {
+fn method_for(job: Job, ply_count: Int, in_the_way: [Obstacle]) -> Method {
+  proved require obstacles.are_real(in_the_way, job.rules)
   claim if result == :every_mix { not job.order_matters() }
   claim if result == :nothing_to_try { none_passes(job, ply_count) }
 
-  if forbids_thickness(job.rules, ply_count) { return :nothing_to_try }
+  // Annealing such a thickness would make the report warn of stacks that don't exist.
+  if in_the_way.any(obstacle => obstacle.forbids(ply_count)) { return :nothing_to_try }
 
   permitted = job.rules.angles
   middles = F64(possible_middles(permitted, ply_count).size)
@@ -95,25 +98,6 @@ fn method_for(job: Job, ply_count: Int) -> Method {
     count = middles * mixes.mix_count(mixes.families(permitted), ply_count / 2)
     if count <= max_mixes { :every_mix } else { :annealing }
   }
-}
-
-// Annealing one of these thicknesses would make the report warn of stacks that don't exist.
-fn forbids_thickness(rules: Rules, ply_count: Int) -> Bool {
-  claim every stack: Stack {
-    if stack.plies.size == ply_count and obeys(stack.plies, rules) { not result }
-  } by {
-    middle_pair_is_a_run(stack)
-    slanted_plies_come_in_fours(stack, rules.angles)
-    core_has_what_is_owed(stack, rules.outer, outer_plies.owed(rules.outer))
-  }
-
-  (rules.angles.size == 1 and ply_count > rules.max_run)
-    or (rules.max_run == 1 and ply_count % 2 == 0)  // The two middle plies would be a run.
-    or (rules.angles.all(is_slanted) and ply_count % 4 != 0)
-    or ply_count / 2 < rules.outer.size
-    or not rules.outer.all(ply => rules.angles.has(ply))
-    or not stacks.runs_fit(rules.outer, rules.max_run)
-    or ply_count / 2 - rules.outer.size < outer_plies.owed(rules.outer).size
 }
 
 fn best_stack(job: Job, ply_count: Int, method: Method, thinner: [Candidate]) -> Candidate? {

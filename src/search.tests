@@ -16,6 +16,10 @@ fn chosen(job: Job, max_plies: Int) -> Text {
   }
 }
 
+fn method_at(job: Job, ply_count: Int) -> Method {
+  method_for(job, ply_count, obstacles.up_to(job.rules, ply_count))
+}
+
 // Each ply carries 187.5 N/mm along its fibers.
 test "a pull takes just enough plies along it" {
   expect chosen(job_of([0, 45, -45, 90], 9, [pull(180.0)]), 9) == "[(0)]s"
@@ -155,7 +159,7 @@ test "with outer plies, annealing starts no sooner than it does without them for
   bent = job_of(permitted, max_run, [Load { ..pull(1.0), moments: Vector { x: 1.0 } }])
   faced = with_outer(job_of(permitted, max_run, [pull(1.0)]), each([0], [90, 0, 90]))
   for ply_count in 1..=60 {
-    expect method_for(faced, ply_count) != :annealing or method_for(bent, ply_count) == :annealing
+    expect method_at(faced, ply_count) != :annealing or method_at(bent, ply_count) == :annealing
   }
 }
 
@@ -175,17 +179,17 @@ test "of the orders that are equally strong, the choice is the one that's hardes
 // The claims would let it rule out nothing, and always say that it may have missed a stack.
 test "with the usual angles, it tries every stack of up to 19 plies, or 200 with no bending" {
   flat = job_of([0, 45, -45, 90], 4, [pull(1.0)])
-  for ply_count in 1..=200 { expect method_for(flat, ply_count) == :every_mix }
+  for ply_count in 1..=200 { expect method_at(flat, ply_count) == :every_mix }
 
   twist = Load { ..pull(0.0), moments: Vector { xy: 1.0 } }
   bent = job_of([0, 45, -45, 90], 4, [pull(1.0), twist])
-  for ply_count in 1..=19 { expect method_for(bent, ply_count) == :every_order }
+  for ply_count in 1..=19 { expect method_at(bent, ply_count) == :every_order }
 }
 
 test "a panel makes it try every order only if a case can buckle it" {
   (force, method) = each((1.0, Method.every_mix), (-1.0, Method.every_order))
   job = with_panel(job_of([0, 45, -45, 90], 4, [pull(force)]), 500.0, 150.0)
-  for ply_count in 1..=19 { expect method_for(job, ply_count) == method }
+  for ply_count in 1..=19 { expect method_at(job, ply_count) == method }
 }
 
 // Annealing a thickness makes the report warn of missed stacks, and if it finds none at any, the
@@ -200,7 +204,7 @@ test "a thickness is only annealed if it has stacks, and then one of them is fou
   load = Load { ..pull(1e9), moments: Vector { x: each(0.0, 1.0) } }
   job = job_of(permitted, each(1..=3), [load])
   for ply_count in [1, 2, 3, 4, 5, 6, 7, 8, 9, 40, 41, 42, 43] {
-    if method_for(job, ply_count) != :annealing { continue }
+    if method_at(job, ply_count) != :annealing { continue }
     expect best_stack(job, ply_count, :annealing, []) is some(found)
       and found.stack.plies.size == ply_count
       and model.is_allowed(job, found.stack.plies)
