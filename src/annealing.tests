@@ -153,7 +153,7 @@ fn truly_reported(job: Job, max_plies: Int) -> (Design, Text) {
   expect model.is_allowed(job, design.stack.plies)
   expect model.faces(job, design.stack.plies).all(face => face.factor >= 1.0 - 1e-9)
 
-  text = report.describe_design(job, design, outcome.ruled_out)
+  text = report.describe(job, outcome)
   reading.expect_true_report(job, text)
   (design, text)
 }

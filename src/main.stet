@@ -20,6 +20,7 @@ const exit_none_passes = 1
 const exit_bad_input = 2
 const exit_output_lost = 3
 
+// It's public for the tests in command/.
 pub fn main() -> u8 {
   options = cli.read<Options>("layup") catch e { return cli.report(e) }
   source = io.reader_or_stdin(options.job.path()).read_all() catch e {
@@ -28,21 +29,11 @@ pub fn main() -> u8 {
 
   job = jobs.parse(source) catch e { return complain(exit_bad_input, e.message) }
   outcome = search.choose(job, options.max_plies)
-  match outcome.finding {
-    :passing(design) => print(report.describe_design(job, design, outcome.ruled_out))
-    :closest(best) => {
-      io.print_error(
-        report.describe_closest(
-          job,
-          best?.stack,
-          options.max_plies,
-          outcome.ruled_out,
-          outcome.cooling_breaks_thicker,
-        )
-      )
-      exit_none_passes
-    }
-  }
+  text = report.describe(job, outcome)
+  if outcome.finding is :passing(_) { return print(text) }
+
+  io.print_error(text)
+  exit_none_passes
 }
 
 fn print(text: Str) -> u8 {

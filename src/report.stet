@@ -6,14 +6,38 @@ import ./buckling { min_slenderness }
 import ./designs { Design, Buckling, Verdict, cooling_share, fails_first, is_true_to, judge }
 import ./jobs { Job, names_tell_cases_apart }
 import ./laminates { Laminate }
+import ./near_misses { Closest }
 import ./obstacles
 import ./passing { passes, pushes_or_shears, stays_flat }
+import ./search { Outcome }
 import ./stacks { Rules, Stack }
 
 // Plies whose load factors differ by less than this share fail together.
 const rounding_noise = 1e-9
 
-pub fn describe_design(job: Job, design: Design, ruled_out: Int) -> Text {
+// If no stack passes, it says what was in the way, so that the designer knows what to change.
+pub fn describe(job: Job, outcome: Outcome) -> Text {
+  proved require names_tell_cases_apart(job)
+  proved require if outcome.finding is :passing(design) {
+    passes(job, design.stack) and is_true_to(design, job)
+  }
+
+  proved require every other: Stack {
+    other.plies.size > outcome.ruled_out or not passes(job, other)
+  }
+
+  reason = match outcome.finding {
+    :passing(design) => return describe_design(job, design, outcome.ruled_out)
+    :closest(closest) => describe_closest(job, closest)
+    :none_built => why_none_can_be_built(job.rules, outcome.max_plies)
+  }
+
+  var heading = "Found no passing stack of up to {count_plies(outcome.max_plies)}."
+  if outcome.ruled_out < outcome.max_plies { heading.add("\n{caveat(job, outcome.ruled_out)}") }
+  "{heading}\n{reason}"
+}
+
+fn describe_design(job: Job, design: Design, ruled_out: Int) -> Text {
   proved require names_tell_cases_apart(job)
   proved require passes(job, design.stack) and is_true_to(design, job)
   proved require every other: Stack { other.plies.size > ruled_out or not passes(job, other) }
@@ -47,23 +71,9 @@ pub fn describe_design(job: Job, design: Design, ruled_out: Int) -> Text {
   lines.join("\n")
 }
 
-// Says what was wrong with the strongest stack, so that the designer knows what to change.
-pub fn describe_closest(
-  job: Job,
-  closest: Stack?,
-  max_plies: Int,
-  ruled_out: Int,
-  cooling_breaks_thicker: Bool,
-) -> Text {
-  proved require names_tell_cases_apart(job)
-  proved require every other: Stack { other.plies.size > ruled_out or not passes(job, other) }
-
-  var heading = "Found no passing stack of up to {count_plies(max_plies)}."
-  if ruled_out < max_plies { heading.add("\n{caveat(job, ruled_out)}") }
-
-  stack = closest else return "{heading}\n{why_none_can_be_built(job.rules, max_plies)}"
-  var message = "{heading}\n{why_closest_fails(job, stack)}"
-  if cooling_breaks_thicker {
+fn describe_closest(job: Job, closest: Closest) -> Text {
+  var message = why_closest_fails(job, closest.candidate.stack)
+  if closest.cooling_breaks_thicker() {
     message.add("\nEvery thicker stack that was tried breaks from cooling alone.")
   }
 

@@ -8,13 +8,11 @@ import ./samples {
 import ./search
 
 fn expect_true_answer(job: Job, max_plies: Int) {
-  search.Outcome { finding, ruled_out, cooling_breaks_thicker } = search.choose(job, max_plies)
-  match finding {
-    :passing(design) => reading.expect_true_report(job, describe_design(job, design, ruled_out))
-    :closest(best) => {
-      message = describe_closest(job, best?.stack, max_plies, ruled_out, cooling_breaks_thicker)
-      reading.expect_true_failure(job, max_plies, message)
-    }
+  outcome = search.choose(job, max_plies)
+  if outcome.finding is :passing(_) {
+    reading.expect_true_report(job, describe(job, outcome))
+  } else {
+    reading.expect_true_failure(job, max_plies, describe(job, outcome))
   }
 }
 
@@ -22,11 +20,7 @@ test "the message when nothing passes is true in the model, for each kind of rul
   permitted: List<Angle> = each([0], [90, 0], [45, -45], [30, -30, 60, -60], [45, -45, 90])
   job = job_of(permitted, each(1..=4), [samples.pull(1e5)])
   max_plies = each(1..=5)
-  outcome = search.choose(job, max_plies)
-  :closest(best) = outcome.finding else panic("no thin stack carries that")
-  message =
-    describe_closest(job, best?.stack, max_plies, outcome.ruled_out, outcome.cooling_breaks_thicker)
-  reading.expect_true_failure(job, max_plies, message)
+  reading.expect_true_failure(job, max_plies, describe(job, search.choose(job, max_plies)))
 }
 
 test "the message when nothing passes is true in the model, for each kind of outer plies" {
@@ -35,16 +29,7 @@ test "the message when nothing passes is true in the model, for each kind of out
   outer: List<Angle> = each([0], [0, 0], [0, 0, 0], [45], [45, -45], [45, 45], [45, 0, 45])
   job = samples.with_outer(job_of(permitted, each(1..=4), [samples.pull(1e5)]), outer)
   for max_plies in 1..=14 {
-    outcome = search.choose(job, max_plies)
-    :closest(best) = outcome.finding else panic("no thin stack carries that")
-    message = describe_closest(
-      job,
-      best?.stack,
-      max_plies,
-      outcome.ruled_out,
-      outcome.cooling_breaks_thicker,
-    )
-    reading.expect_true_failure(job, max_plies, message)
+    reading.expect_true_failure(job, max_plies, describe(job, search.choose(job, max_plies)))
   }
 }
 

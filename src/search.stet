@@ -9,6 +9,7 @@ import ./case_order { CaseOrder }
 import ./designs { Design, approve, is_true_to }
 import ./jobs { Job }
 import ./mixes { Share, is_order_of, is_well_formed }
+import ./near_misses { Closest, keep_closest }
 import ./obstacles { Obstacle }
 import ./odometer { is_in_base, will_reach }
 import ./passing { passes }
@@ -21,18 +22,11 @@ const max_mixes = 20_000.0
 // A slanted pair adds four plies, so annealing looks that far back for a stack to thicken.
 const recent_kept = 4
 
-// The closest stack is none if the rules allowed no stack at all.
-pub type Finding = passing(Design) | closest(Candidate?)
+pub type Finding = passing(Design) | closest(Closest) | none_built
 
-// No stack of up to `ruled_out` plies passes. Thicker ones may have been missed.
-pub data Outcome {
-  finding: Finding,
-  ruled_out: Int,
-
-  // The closest stack survives cooling. Thicker ones were tried, and cooling alone breaks them all.
-  // Those that twist too much don't count.
-  cooling_breaks_thicker: Bool = false,
-}
+// No stack of up to `ruled_out` plies passes. Thicker ones, up to `max_plies`, may have been
+// missed.
+pub data Outcome { finding: Finding, ruled_out: Int, max_plies: Int }
 
 pub fn choose(job: Job, max_plies: Int) -> Outcome {
   claim if result.finding is :passing(design) {
@@ -45,8 +39,7 @@ pub fn choose(job: Job, max_plies: Int) -> Outcome {
   }
 
   in_the_way = obstacles.up_to(job.rules, max_plies)
-  var closest: Candidate? = none, recent = List<Candidate>(), ruled_out = 0
-  var thickest_judged = 0, thickest_intact = 0
+  var closest: Closest? = none, recent = List<Candidate>(), ruled_out = 0
   for ply_count in 1..=max_plies {
     // A thickness is only ruled out if all the thinner ones were.
     invariant every stack: Stack { stack.plies.size > ruled_out or not passes(job, stack) }
@@ -57,7 +50,7 @@ pub fn choose(job: Job, max_plies: Int) -> Outcome {
       // Ranking skips the inner faces, and rounding can make one of those fail by a last digit.
       // Then this thickness is neither proposed nor ruled out.
       if approve(job, found.stack) is some(design) {
-        return Outcome { finding: :passing(design), ruled_out }
+        return Outcome { finding: :passing(design), ruled_out, max_plies }
       }
     } else if method != :annealing and ruled_out == ply_count - 1 {
       ruled_out = ply_count
@@ -65,18 +58,12 @@ pub fn choose(job: Job, max_plies: Int) -> Outcome {
 
     if best is some(found) {
       recent = recent.last_items(recent_kept - 1) + [found]
-
-      // Only cooling or twist makes a stack carry nothing. If the best one does, they all do.
-      if not found.score.twists_too_much() { thickest_judged = ply_count }
-      if found.score.load_factor > 0.0 { thickest_intact = ply_count }
+      keep_closest(edit closest, found)
     }
-
-    keep_stronger(edit closest, best)
   }
 
-  cooling_breaks_thicker =
-    closest?.stack.plies.size == thickest_intact and thickest_intact < thickest_judged
-  Outcome { finding: :closest(closest), ruled_out, cooling_breaks_thicker }
+  finding: Finding = if closest is some(nearest) { :closest(nearest) } else { :none_built }
+  Outcome { finding, ruled_out, max_plies }
 }
 
 type Method = nothing_to_try | every_order | every_mix | annealing

@@ -12,7 +12,8 @@ import ./samples {
 fn chosen(job: Job, max_plies: Int) -> Text {
   match choose(job, max_plies).finding {
     :passing(design) => design.stack.notation()
-    :closest(best) => "closest {best.map(found => found.stack.notation()) else "none"}"
+    :closest(closest) => "closest {closest.candidate.stack.notation()}"
+    :none_built => "none built"
   }
 }
 
@@ -40,7 +41,7 @@ test "a load that's exactly what a stack can carry takes no extra ply, and a tra
 test "if nothing passes, the closest stack is reported" {
   expect chosen(job_of([0], 9, [pull(900.0)]), 4) == "closest [0/0]s"
   expect chosen(job_of([0], 3, [pull(900.0)]), 9) == "closest [0/(0)]s"
-  expect chosen(job_of([45, -45], 1, [pull(1.0)]), 9) == "closest none"
+  expect chosen(job_of([45, -45], 1, [pull(1.0)]), 9) == "none built"
 }
 
 fn expect_models_choice(job: Job, max_plies: Int) {
@@ -59,9 +60,14 @@ fn expect_models_choice(job: Job, max_plies: Int) {
     return expect_as_good(job, found, best)
   }
 
-  :closest(found) = finding else panic("the model found no passing stack")
-  expect ruled_out == max_plies and (found is not none) == can_be_built
-  some(nearest) = found else return
+  expect ruled_out == max_plies
+  if not can_be_built {
+    expect finding is :none_built
+    return
+  }
+
+  :closest(found) = finding else panic("the model built stacks, and none passes")
+  nearest = found.candidate
   match model.best_of(job, closest) {
     some(best) => expect_as_good(job, nearest, best)
     none => { expect nearest.score.twists_too_much() }
@@ -143,7 +149,7 @@ test "the plies between the outer ones balance them and break up their runs, or 
 
 test "outer plies that aren't permitted, or make too long a run, rule out every stack" {
   job = with_outer(job_of([0, 45, -45, 90], 2, [pull(1.0)]), each([30, -30], [0, 0, 0, 90]))
-  expect choose(job, 200) is Outcome { finding: :closest(none), ruled_out: 200, .. }
+  expect choose(job, 200) is Outcome { finding: :none_built, ruled_out: 200, .. }
 }
 
 test "a thickness that's too thin to balance the outer plies is ruled out, and not annealed" {
