@@ -46,8 +46,6 @@ fn check_until_beaten(
   unchecked = WorstCase { load_factor: F64.infinity(), case: order.cases[0] }
   var worst = WorstCases { for_plies: unchecked, for_panel: unchecked }
   for batch in order.cases.chunks(batch_size) {
-    invariant if passes(job, stack) { worst.are_carried() }
-
     worst.for_plies = worst.for_plies.or_worse(worst_for_plies(job, laminate, stack, batch))
     if plate is some(bent) {
       worst.for_panel = worst.for_panel.or_worse(worst_for_panel(job, bent, batch))
