@@ -34,8 +34,9 @@ pub spec fn are_real(listed: [Obstacle], rules: Rules) -> Bool {
   }
 }
 
-// Returns the obstacles to stacks of up to `max_plies`, in the order in which they're blamed. There
-// may still be no stack where none of them applies, if the runs can't be broken up.
+// Returns the obstacles to stacks of up to `max_plies`, in the order in which they're blamed. If
+// one of the first three forbids all of those stacks, it's listed alone. A thickness that none
+// forbids may still have no stack, if its runs can't be broken up.
 pub fn up_to(rules: Rules, max_plies: Int) -> List<Obstacle> {
   claim are_real(result, rules)
 
@@ -57,7 +58,8 @@ pub fn up_to(rules: Rules, max_plies: Int) -> List<Obstacle> {
 
   if always_has_long_run(rules) { return [:long_run] }
 
-  var found: List<Obstacle> = [:balancing(fewest_balanced(rules.outer))]
+  var found = List<Obstacle>()
+  if not rules.outer.is_empty() { found.push(:balancing(fewest_balanced(rules.outer))) }
   if rules.angles.all(is_slanted) { found.push(:slanted_in_fours) }
   if rules.max_run == 1 { found.push(:middle_pair) }
   if rules.angles.size == 1 { found.push(:one_angle(rules.max_run)) }

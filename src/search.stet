@@ -87,7 +87,8 @@ fn method_for(job: Job, ply_count: Int, in_the_way: [Obstacle]) -> Method {
   }
 }
 
-fn best_stack(job: Job, ply_count: Int, method: Method, thinner: [Candidate]) -> Candidate? {
+// It's inline, so that a thickness with nothing to try costs no call under a huge --max-plies.
+inline fn best_stack(job: Job, ply_count: Int, method: Method, thinner: [Candidate]) -> Candidate? {
   proved require if method == :every_mix { not job.order_matters() }
   proved require if method == :nothing_to_try { none_passes(job, ply_count) }
   claim method == :annealing or is_strong_enough(result) or none_passes(job, ply_count)
