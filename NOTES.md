@@ -11,7 +11,7 @@ None.
 5. I'm told that cooling breaks every thicker stack that was tried only if that's so.
 6. No stack is ever judged at a temperature above its cure.
 7. A name in the report picks out exactly one load case.
-8. A job of a thousand load cases and some fifty plies takes seconds, about ten at most, in any order of its cases. Jobs far beyond a thousand cases or sixty plies may take longer.
+8. A job of a thousand load cases and some fifty plies takes seconds, about ten at most, in any order of its cases.
 
 ## Other rules that a user would notice
 ### Passing and ranking
