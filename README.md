@@ -115,7 +115,7 @@ Whatever the search finds goes through a separate, final check, and is proposed 
 ### Proved for every job
 **Your job**
 - The search is given just what was decoded from your file, and one more case for cooling to room temperature.
-- No stack is judged at a temperature above its cure. A job is refused for its temperatures only if the room or a case is hotter than the cure.
+- No stack is judged at a temperature above its cure. A job is refused for its temperatures if the room or a case is hotter than the cure, and only then.
 - No two cases in a report have the same name, counting the cooling case and ignoring spaces at either end. No name is empty or has a control character. A job is refused for its names only if they break those rules.
 
 **The stack**
